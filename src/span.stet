@@ -1,0 +1,34 @@
+// Stretches of calendar days.
+import time
+
+// A midnight, counted in days from 1970. The last one ends the year 9999.
+pub type Midnight = Int where -719_528 <= it <= 2_932_897
+
+// One or more whole days. `end` is the midnight after the last of them.
+pub data Span { start: Midnight, end: Midnight } where start < end
+
+// Returns the days from `first` to `last`, including both, or none if they're the wrong way round.
+pub fn Span.of_dates(first: time.Date, last: time.Date) -> Span? {
+  start = first.day_number()
+  end = last.day_number() + 1
+  if start < end { Span { start, end } } else { none }
+}
+
+pub fn Span.days(self) -> Int { @end - @start }
+
+pub fn Span.first_date(self) -> time.Date { time.Date.from_day_number(@start) }
+
+pub fn Span.last_date(self) -> time.Date { time.Date.from_day_number(@end - 1) }
+
+test "a span includes its last day" {
+  first = time.Date { year: 2028, month: 2, day: 28 }
+  last = time.Date { year: 2028, month: 3, day: 1 }
+  expect Span.of_dates(first, last)?.days() == 3
+  expect Span.of_dates(first, first)?.days() == 1
+  expect Span.of_dates(last, first) is none
+}
+
+test "a span gives back its dates" (first: time.Date, last: time.Date) {
+  span = Span.of_dates(min(first, last), max(first, last)) else panic("the dates are in order")
+  expect (span.first_date(), span.last_date()) == (min(first, last), max(first, last))
+}
