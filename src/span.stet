@@ -20,6 +20,11 @@ pub fn Span.first_date(self) -> time.Date { time.Date.from_day_number(@start) }
 
 pub fn Span.last_date(self) -> time.Date { time.Date.from_day_number(@end - 1) }
 
+// Returns the shortest span that covers both.
+pub fn Span.hull(self, other: Span) -> Span {
+  Span { start: min(@start, other.start), end: max(@end, other.end) }
+}
+
 test "a span includes its last day" {
   first = time.Date { year: 2028, month: 2, day: 28 }
   last = time.Date { year: 2028, month: 3, day: 1 }

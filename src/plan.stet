@@ -1,0 +1,62 @@
+// The project's tasks, with every summary's dates rolled up from its children.
+import ./span { Span }
+
+// What the file says about a task, apart from its dates.
+pub data About { line: Int, name: Text, team: Text }
+
+// A task that has children is a summary. They're given by their places in the plan.
+pub data Task { about: About, children: List<Size>, current: Span, planned: Span? }
+
+// Children come before their summaries, so no work on a plan needs recursion, however deep it is.
+pub type Plan { pub readonly tasks: List<Task> = [] }
+  claim every at, task in @tasks {
+    every child in task.children { child < at }
+  }
+  // A summary runs exactly from its earliest child's start to its latest child's end.
+  claim every task in @tasks {
+    if task.children.size > 0 { is_rolled_up(task.current, task.children, @tasks) }
+  }
+
+spec fn is_rolled_up(span: Span, children: [Size], tasks: [Task]) -> Bool {
+  (every child in children { child < tasks.size })
+    and (every child in children { span.start <= tasks[child].current.start })
+    and (every child in children { tasks[child].current.end <= span.end })
+    and (any child in children { tasks[child].current.start == span.start })
+    and (any child in children { tasks[child].current.end == span.end })
+}
+
+pub fn Plan.add_task(edit self, take about: About, current: Span, planned: Span?) {
+  @tasks.push(Task { about, children: [], current, planned })
+}
+
+// `own_plan` is only used if none of the children was planned, as when a task is broken down later.
+pub fn Plan.add_summary(edit self, take about: About, take children: List<Size>, own_plan: Span?) {
+  require children.size > 0, children.all(child => child < @tasks.size)
+
+  var current = @tasks[children[0]].current
+  for at, child in children {
+    invariant is_rolled_up(current, children[..max(at, 1)], @tasks)
+
+    current = current.hull(@tasks[child].current)
+  }
+
+  planned = hull_of(children.filter_map(child => @tasks[child].planned)) else own_plan
+  @tasks.push(Task { about, children, current, planned })
+}
+
+fn hull_of(spans: [Span]) -> Span? {
+  var hull = try spans.first()
+  for span in spans { hull = hull.hull(span) }
+  hull
+}
+
+pub fn Task.is_summary(self) -> Bool { not @children.is_empty() }
+
+// Returns how many days after its planned end the task now ends, or none if it wasn't planned.
+pub fn Task.slip(self) -> Int? { @planned.map(planned => @current.end - planned.end) }
+
+// Returns all the days that the task's bar and its shadow take up, with any between them.
+pub fn Task.extent(self) -> Span { @current.hull(@planned else @current) }
+
+// Returns the days that the chart has to show, or none if there are no tasks.
+pub fn Plan.extent(self) -> Span? { hull_of(@tasks.map(task => task.extent())) }

@@ -1,0 +1,24 @@
+fn days(start: Int, end: Int) -> Span { Span { start, end } }
+
+fn called(name: Str) -> About { About { line: 2, name, team: "Site" } }
+
+test "summaries roll up through every level" {
+  var plan = Plan {}
+  plan.add_task(called("Dig"), days(10, 20), days(8, 15))
+  plan.add_task(called("Pour"), days(5, 12), none)
+  plan.add_summary(called("Ground"), [0, 1], days(0, 99))
+  plan.add_task(called("Roof"), days(30, 40), days(30, 45))
+  plan.add_summary(called("House"), [3, 2], none)
+
+  expect (plan.tasks[2].current, plan.tasks[2].planned) == (days(5, 20), some(days(8, 15)))
+  expect (plan.tasks[4].current, plan.tasks[4].planned) == (days(5, 40), some(days(8, 45)))
+  expect plan.tasks.map(task => task.slip()) == [some(5), none, some(5), some(-5), some(-5)]
+  expect plan.extent() == days(5, 45)
+}
+
+test "a summary of new tasks keeps its own plan" {
+  var plan = Plan {}
+  plan.add_task(called("Dig"), days(10, 20), none)
+  plan.add_summary(called("Ground"), [0], days(0, 14))
+  expect plan.tasks[1].slip() == 6
+}
