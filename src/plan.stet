@@ -25,6 +25,8 @@ spec fn is_rolled_up(span: Span, children: [Size], tasks: [Task]) -> Bool {
     and (any child in children { tasks[child].current.end == span.end })
 }
 
+pub fn Plan.new() -> Plan { Plan {} }
+
 pub fn Plan.add_task(edit self, take about: About, current: Span, planned: Span?) {
   @tasks.push(Task { about, children: [], current, planned })
 }

@@ -3,7 +3,7 @@ fn days(start: Int, end: Int) -> Span { Span { start, end } }
 fn called(name: Str) -> About { About { line: 2, name, team: "Site" } }
 
 test "summaries roll up through every level" {
-  var plan = Plan {}
+  var plan = Plan()
   plan.add_task(called("Dig"), days(10, 20), days(8, 15))
   plan.add_task(called("Pour"), days(5, 12), none)
   plan.add_summary(called("Ground"), [0, 1], days(0, 99))
@@ -17,7 +17,7 @@ test "summaries roll up through every level" {
 }
 
 test "a summary of new tasks keeps its own plan" {
-  var plan = Plan {}
+  var plan = Plan()
   plan.add_task(called("Dig"), days(10, 20), none)
   plan.add_summary(called("Ground"), [0], days(0, 14))
   expect plan.tasks[1].slip() == 6

@@ -1,0 +1,54 @@
+const headings = "id,name,team,parent,start,end\n"
+const days = "2027-01-04,2027-01-08"
+
+fn lines_of(remarks: [Remark]) -> List<Text> {
+  remarks.map(remark => "{remark.line}: {remark.message}")
+}
+
+fn mistakes_in(rows: [Text]) -> List<Text> {
+  _ = read(headings + rows.join("\n")) catch e { return lines_of(e.remarks) }
+  []
+}
+
+fn teams_in(rows: [Text]) -> List<Text> {
+  tasks = read(headings + rows.join("\n")).plan.tasks
+  tasks.sorted_by(task => task.about.line).map(task => task.about.team)
+}
+
+test "a summary's dates give way to its subtasks', wherever they are in the file" {
+  project = read("""
+    id,name,parent,start,end,planned_start,planned_end
+    b,Late,a,2027-02-01,2027-02-10,2027-01-20,2027-01-31
+    a,Phase,,2027-01-01,2027-01-02,2027-01-01,2027-01-02
+    c,Early,a,2027-01-05,2027-01-06,,
+    """)
+  expect project.plan.tasks.map(task => task.about.name) == ["Early", "Late", "Phase"]
+  expect lines_of(project.warnings) == [
+    "3: the summary runs 2027-01-05 to 2027-02-10, as its subtasks do",
+    "3: the summary was planned for 2027-01-20 to 2027-01-31, as its subtasks were",
+  ]
+}
+
+test "a blank team comes from above, or else from below" {
+  expect teams_in(["1,A,Site,,,", "2,B,,1,,", "3,C,,2,{days}", "4,D,Legal,2,{days}"])
+    == ["Site", "Site", "Site", "Legal"]
+  expect teams_in(["1,A,,,,", "2,B,Site,1,{days}", "3,C,SITE,1,{days}"]) == ["Site", "Site", "Site"]
+  expect teams_in(["1,A,,,,", "2,B,Site,1,{days}", "3,C,,1,{days}"])
+    == ["Across teams", "Site", "No team"]
+}
+
+test "broken links are reported" {
+  expect mistakes_in([]) == ["1: there are no tasks under the headings"]
+  expect mistakes_in([",A,,,{days}", ",B,,,{days}"]).is_empty()
+  expect mistakes_in(["1,A,,9,{days}", "1,B,,,{days}", "2,C,,,,"]) == [
+    "2: the parent \"9\" isn't the id of any task",
+    "3: the id \"1\" is already used on line 2",
+    "4: a task with no subtasks needs a start and an end",
+  ]
+}
+
+test "a circle is reported at a task that's in it" {
+  expect mistakes_in(["1,A,,1,{days}"]) == ["2: the task is its own ancestor"]
+  expect mistakes_in(["1,Below,,2,{days}", "2,B,,3,,", "3,C,,2,,"])
+    == ["3: the task is its own ancestor"]
+}
