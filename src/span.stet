@@ -25,6 +25,13 @@ pub fn Span.hull(self, other: Span) -> Span {
   Span { start: min(@start, other.start), end: max(@end, other.end) }
 }
 
+// Returns the days that are in both spans, if there are any.
+pub fn Span.shared_with(self, other: Span) -> Span? {
+  start = max(@start, other.start)
+  end = min(@end, other.end)
+  if start < end { Span { start, end } } else { none }
+}
+
 test "a span includes its last day" {
   first = time.Date { year: 2028, month: 2, day: 28 }
   last = time.Date { year: 2028, month: 3, day: 1 }

@@ -1,0 +1,51 @@
+import ./plan { About }
+
+fn days(start: Int, end: Int) -> Span { Span { start, end } }
+
+// Each day is five points wide.
+const scale = Scale { window: Span { start: 0, end: 100 }, full_days: 100, width: 50_000 }
+
+fn marked(name: Str, current: Span, planned: Span? = none, note: Str = "") -> Mark {
+  task = Task { about: About { line: 2, name, team: "Site" }, children: [], current, planned }
+  mark(0, task, note, scale) else panic("the task is in the window")
+}
+
+fn Mark.texts(self) -> List<Text> { @words.map(part => part.text) }
+
+test "a label goes inside its bar, or else after it, or else before it" {
+  expect marked("WWWW", days(10, 20)).label == Interval { left: 5350, right: 8182 }
+  expect marked("WWWW", days(10, 12)).label == Interval { left: 6350, right: 9182 }
+  expect marked("WWWW", days(97, 99)).label == Interval { left: 45_318, right: 48_150 }
+}
+
+test "a footprint takes in the shadow and the label" {
+  found = marked("WWWW", days(10, 12), days(4, 12))
+  expect (found.bar, found.shadow)
+    == (some(Interval { left: 5000, right: 6000 }), some(Interval { left: 2000, right: 6000 }))
+  expect found.footprint() == Interval { left: 2000, right: 9182 }
+}
+
+test "a label says how far the end has slipped" {
+  expect marked("Dig", days(10, 20), days(10, 15), "in Ground").texts()
+    == ["Dig", "+5d", "in Ground"]
+  expect marked("Dig", days(10, 20), days(10, 23)).texts() == ["Dig", "−3d"]
+  expect marked("Dig", days(10, 20), days(5, 20)).texts() == ["Dig"]
+}
+
+test "a shadow whose bar is on another page says where it went" {
+  found = marked("Dig", days(100, 110), days(80, 90))
+  expect found.bar is none
+  expect found.texts() == ["Dig", "+20d", "now starts 11 Apr 1970"]
+}
+
+test "a name of any length stays on the chart" (
+  letters: u8,
+  note_letters: u8,
+  start: u8,
+  length: u8,
+) {
+  name = "W".repeat(Int(letters) + 1)
+  current = days(start, Int(start) + length + 1)
+  footprint = marked(name, current, days(50, 60), "m".repeat(note_letters)).footprint()
+  expect 0 <= footprint.left and footprint.right <= scale.width
+}
