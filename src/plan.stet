@@ -57,6 +57,13 @@ pub fn Task.is_summary(self) -> Bool { not @children.is_empty() }
 // Returns how many days after its planned end the task now ends, or none if it wasn't planned.
 pub fn Task.slip(self) -> Int? { @planned.map(planned => @current.end - planned.end) }
 
+// Returns the days of the task that come after its planned end, if there are any.
+pub fn Task.overrun(self) -> Span? {
+  planned = try @planned
+  if @current.end <= planned.end { return none }
+  Span { start: max(@current.start, planned.end), end: @current.end }
+}
+
 // Returns all the days that the task's bar and its shadow take up, with any between them.
 pub fn Task.extent(self) -> Span { @current.hull(@planned else @current) }
 

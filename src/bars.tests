@@ -1,0 +1,35 @@
+import ./marks
+import ./plan { About }
+import ./span { Span }
+
+fn days(start: Int, end: Int) -> Span { Span { start, end } }
+
+// Each day is five points wide.
+const scale = Scale { window: Span { start: 0, end: 100 }, full_days: 100, width: 50_000 }
+
+fn drawn(current: Span, planned: Span?, children: [Size] = []) -> Text {
+  task = Task { about: About { line: 2, name: "Dig", team: "Site" }, children, current, planned }
+  mark = marks.mark(0, task, "", scale) else panic("the task is in the window")
+  draw(task, mark, scale, 0, :blue).xml()
+}
+
+test "a late task has a shadow, and is red after its planned end" {
+  picture = drawn(days(10, 30), days(8, 24))
+  expect picture.contains(`class="bar" x="5000" y="170" width="10000" height="1000"`)
+  expect picture.contains(`class="shadow" x="4000" y="1260" width="8000" height="180"`)
+  expect picture.contains(`class="overrun" x="12000" y="170" width="3000"`)
+  expect picture.contains(">Dig</text>") and picture.contains(">+6d</text>")
+}
+
+test "a task that's on time or unplanned has no red" {
+  expect not drawn(days(10, 30), days(8, 30)).contains("overrun")
+  expect not drawn(days(10, 30), none).contains("overrun")
+}
+
+test "only an end that a break cuts has an arrow" {
+  expect drawn(days(0, 100), none).count(`class="cut"`) == 0
+  expect drawn(days(-1, 101), none).count(`class="cut"`) == 2
+
+  summary = drawn(days(50, 101), none, children: [0])
+  expect (summary.count(`class="cut"`), summary.count(`class="end"`)) == (1, 1)
+}

@@ -1,0 +1,48 @@
+// The few SVG shapes that a chart is made of. `class` says what a shape stands for.
+import markup
+import ./font { Style }
+import ./marks { Interval }
+
+// However short a task is, its bar is wide enough to print.
+const hairline = 50
+
+pub fn box(
+  class: Str,
+  across: Interval,
+  top: Int,
+  height: Int,
+  fill: Str,
+  stroke: Str = "none",
+) -> Html {
+  """
+    <rect class="{class}" x="{across.left}" y="{top}" width="{max(across.width(), hairline)}" height="{height}" fill="{fill}" stroke="{stroke}"/>\n
+    """
+}
+
+pub fn line(from: (Int, Int), to: (Int, Int), stroke: Str, dashes: Str = "none") -> Html {
+  """
+    <line x1="{from.0}" y1="{from.1}" x2="{to.0}" y2="{to.1}" stroke="{stroke}" stroke-dasharray="{dashes}"/>\n
+    """
+}
+
+pub fn triangle(class: Str, corners: [(Int, Int); 3], fill: Str) -> Html {
+  points = corners.map(((x, y)) => "{x},{y}").join(" ")
+  "<polygon class=\"{class}\" points=\"{points}\" fill=\"{fill}\"/>\n"
+}
+
+// textLength holds the text to the room that it was given, even in a font with other widths.
+pub fn text(class: Str, words: Str, style: Style, left: Int, baseline: Int, fill: Str) -> Html {
+  if words.is_empty() { return "" }
+  weight = if style.is_bold { "bold" } else { "normal" }
+  """
+    <text class="{class}" x="{left}" y="{baseline}" textLength="{style.width(words)}" lengthAdjust="spacingAndGlyphs" font-size="{style.size}" font-weight="{weight}" fill="{fill}">{words}</text>\n
+    """
+}
+
+pub fn group(class: Str, shapes: [Html]) -> Html { "<g class=\"{class}\">\n{shapes}</g>\n" }
+
+test "text can't be taken for markup" {
+  expect text("name", "R&D <b>", :plain, 0, 0, "black")
+    .xml()
+    .ends_with(">R&amp;D &lt;b&gt;</text>\n")
+}
