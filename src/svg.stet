@@ -19,6 +19,13 @@ pub fn box(
     """
 }
 
+// A faint, rounded box that lets the grid show through.
+pub fn tint(class: Str, across: Interval, top: Int, height: Int, color: Str) -> Html {
+  """
+    <rect class="{class}" x="{across.left}" y="{top}" width="{across.width()}" height="{height}" rx="200" fill="{color}" fill-opacity="0.06" stroke="{color}" stroke-opacity="0.3"/>\n
+    """
+}
+
 pub fn line(from: (Int, Int), to: (Int, Int), stroke: Str, dashes: Str = "none") -> Html {
   """
     <line x1="{from.0}" y1="{from.1}" x2="{to.0}" y2="{to.1}" stroke="{stroke}" stroke-dasharray="{dashes}"/>\n

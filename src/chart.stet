@@ -1,0 +1,161 @@
+// Draws whole pages. Across a page, 0 is the chart's left edge and not the paper's.
+import markup
+import zone
+import ./axis { Axis, Period }
+import ./bars { Palette, faint_ink, ink }
+import ./font { Style }
+import ./lanes { Lane }
+import ./marks { Interval, slip_text }
+import ./pages { Band, Layout, Page }
+import ./paper { axis_tier_height, axis_top, chart_top, margin, row_height }
+import ./plan { Plan }
+import ./span { Span }
+import ./svg
+
+const rule_ink = "#aab1bb"
+const grid_ink = "#e3e6ea"
+const heading_fill = "#eceff3"
+
+// How far a frame stands out from what's in it.
+const frame_outset = 200
+
+pub data Chart { title: Text, plan: Plan, layout: Layout }
+
+// Returns the SVG file for the page at `index`, which counts from 0.
+pub fn Chart.draw(self, index: Size) -> Text {
+  page = @layout.pages[index]
+  size = @layout.paper
+  shapes: List<Html> = [
+    svg.box(
+      "paper",
+      Interval { left: -margin, right: size.width - margin },
+      0,
+      size.height,
+      "white",
+    ),
+    @header(page),
+    calendar(page),
+    svg.group("lanes", page.bands.map(band => @lane(band, page))),
+    @footer(index),
+  ]
+
+  document: Html = """
+    <svg xmlns="http://www.w3.org/2000/svg" class="schedule-bars" width="{points(size.width)}" height="{points(size.height)}" viewBox="{-margin} 0 {size.width} {size.height}" font-family="{font.family}" stroke-width="40">
+    <title>{@title}, page {index + 1}</title>
+    {shapes}</svg>\n
+    """
+  document.xml()
+}
+
+fn points(length: Size) -> Text { "{length / 100}.{(length % 100).zero_pad(2)}pt" }
+
+fn Chart.header(self, page: Page) -> Html {
+  baseline = margin + 1300
+  dates = date_range(page.scale.window)
+  dates_left = page.scale.width - Style.heading.width(dates)
+  title = Style.title.shortened(@title, dates_left - 2000)
+  svg.group("header", [
+    svg.text("title", title, :title, 0, baseline, ink),
+    svg.text("dates", dates, :heading, dates_left, baseline, faint_ink),
+  ])
+}
+
+fn date_range(span: Span) -> Text {
+  first = zone.format("%-d %b %Y", span.first_date().start_of_day())
+  last = zone.format("%-d %b %Y", span.last_date().start_of_day())
+  "{first} – {last}"
+}
+
+// The axis, and its lines down the page.
+fn calendar(page: Page) -> Html {
+  tiers = Axis(page.scale)
+  bottom = row_top(page.used_rows())
+  edge = page.scale.x(page.scale.window.end)
+  var shapes = List<Html>()
+  for period in tiers.fine {
+    shapes.extend(tick(period, :small, axis_top + axis_tier_height, bottom, grid_ink))
+  }
+
+  for period in tiers.coarse {
+    shapes.extend(tick(period, :strong, axis_top, bottom, rule_ink))
+  }
+
+  shapes.push(svg.line((edge, axis_top), (edge, bottom), rule_ink))
+  shapes.push(svg.line((0, bottom), (page.scale.width, bottom), rule_ink))
+  if page.bands.is_empty() {
+    shapes.push(
+      svg.text("empty", "No tasks on these days", :plain, 0, bottom + row_height, faint_ink)
+    )
+  }
+
+  svg.group("calendar", shapes)
+}
+
+fn tick(period: Period, style: Style, top: Int, bottom: Int, stroke: Str) -> List<Html> {
+  x = period.across.left
+  [
+    svg.line((x, top), (x, bottom), stroke),
+    svg.text("period", period.text, style, x + axis.inset, top + 850, ink),
+  ]
+}
+
+fn Chart.lane(self, band: Band, page: Page) -> Html {
+  palette = Palette.all[band.lane % Palette.all.size]
+  first_row = band.first_row + 1
+  var shapes: List<Html> = [@heading(band, palette)]
+  for frame in band.block.frames {
+    across = Interval {
+      left: frame.across.left - frame_outset,
+      right: frame.across.right + frame_outset,
+    }
+
+    top = row_top(first_row + frame.first_row)
+    shapes.push(svg.tint("frame", across, top + 40, frame.rows * row_height - 100, palette.dark))
+  }
+
+  for cell in band.block.cells {
+    task = @plan.tasks[cell.mark.task]
+    shapes.push(bars.draw(task, cell.mark, page.scale, row_top(first_row + cell.row), palette))
+  }
+
+  svg.group("lane", shapes)
+}
+
+fn Chart.heading(self, band: Band, palette: Palette) -> Html {
+  lane = @layout.lanes[band.lane]
+  width = @layout.paper.chart_width()
+  top = row_top(band.first_row)
+  team = Style.heading.shortened(lane.team, width / 2)
+  status = @status(lane)
+  remarks = if band.is_continued { "continued · {status}" } else { status }
+  svg.group("heading", [
+    svg.box("band", Interval { left: 0, right: width }, top + 60, 1380, heading_fill),
+    svg.box("key", Interval { left: 0, right: 300 }, top + 60, 1380, palette.dark),
+    svg.text("team", team, :heading, 700, top + 1070, palette.dark),
+    svg.text("status", remarks, :plain, 1500 + Style.heading.width(team), top + 1070, faint_ink),
+  ])
+}
+
+// Sums up a team's tasks over the whole project. Summaries only count in a lane that has nothing
+// else.
+fn Chart.status(self, lane: Lane) -> Text {
+  work = lane.tasks.filter(at => not @plan.tasks[at].is_summary())
+  (counted, total) = if work.is_empty() {
+    (lane.tasks, lane.tasks.size.with_noun("summary", "summaries"))
+  } else {
+    (work, work.size.with_noun("task", "tasks"))
+  }
+
+  delays = counted.filter_map(at => @plan.tasks[at].slip()).filter(days => days > 0)
+  worst = delays.max() else return "{total} in all"
+  "{total} in all, {delays.size} late, worst {slip_text(worst)}"
+}
+
+fn Chart.footer(self, index: Size) -> Html {
+  size = @layout.paper
+  number = "Page {index + 1} of {@layout.pages.size}"
+  left = size.chart_width() - Style.plain.width(number)
+  svg.group("footer", [svg.text("number", number, :plain, left, size.height - margin, faint_ink)])
+}
+
+fn row_top(row: Int) -> Int { chart_top + row * row_height }

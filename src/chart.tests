@@ -1,0 +1,33 @@
+import ./project
+
+const tasks = """
+  id,name,team,parent,start,end,planned_start,planned_end
+  1,House,Office,,,,,
+  2,Dig,Site,1,2027-01-04,2027-01-15,2027-01-04,2027-01-08
+  3,Pour,Site,1,2027-01-18,2027-01-20,2027-01-11,2027-01-18
+  4,Roof,Site,1,2027-01-21,2027-01-31,2027-01-21,2027-01-31
+  """
+
+fn chart_of(text: Str, across: Int = 1, title: Str = "Schedule") -> Chart {
+  plan = project.read(text).plan
+  Chart { title, plan, layout: pages.lay_out(plan, :a4, across) }
+}
+
+test "a page is the size of its paper, and says what it shows" {
+  page = chart_of(tasks, across: 2, title: "R&D").draw(1)
+  expect page.contains(`width="841.89pt" height="595.28pt" viewBox="-2800 0 84189 59528"`)
+  expect page.contains(">R&amp;D</text>")
+  expect page.contains(">18 Jan 2027 – 31 Jan 2027</text>")
+  expect page.contains(">Page 2 of 2</text>")
+}
+
+test "a lane's heading sums up its slippage" {
+  page = chart_of(tasks).draw(0)
+  expect page.contains(">1 summary in all</text>")
+  expect page.contains(">3 tasks in all, 2 late, worst +7d</text>")
+}
+
+test "a window with no tasks says so" {
+  chart = chart_of("name,start,end\nA,2027-01-01,2027-01-02\nB,2027-12-01,2027-12-02", across: 3)
+  expect chart.draw(1).contains("No tasks on these days")
+}
