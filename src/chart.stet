@@ -19,6 +19,9 @@ const heading_fill = "#eceff3"
 // How far a frame stands out from what's in it.
 const frame_outset = 200
 
+// Every page begins with this, which is how a later run knows that it may replace the file.
+pub const signature = `<svg xmlns="http://www.w3.org/2000/svg" class="schedule-bars"`
+
 pub data Chart { title: Text, plan: Plan, layout: Layout }
 
 // Returns the SVG file for the page at `index`, which counts from 0.
@@ -140,13 +143,15 @@ fn Chart.heading(self, band: Band, palette: Palette) -> Html {
 // else.
 fn Chart.status(self, lane: Lane) -> Text {
   work = lane.tasks.filter(at => not @plan.tasks[at].is_summary())
-  (counted, total) = if work.is_empty() {
-    (lane.tasks, lane.tasks.size.with_noun("summary", "summaries"))
-  } else {
-    (work, work.size.with_noun("task", "tasks"))
+  if work.is_empty() {
+    return @slippage(lane.tasks, lane.tasks.size.with_noun("summary", "summaries"))
   }
 
-  delays = counted.filter_map(at => @plan.tasks[at].slip()).filter(days => days > 0)
+  @slippage(work, work.size.with_noun("task", "tasks"))
+}
+
+fn Chart.slippage(self, tasks: [Size], total: Str) -> Text {
+  delays = tasks.filter_map(at => @plan.tasks[at].slip()).filter(days => days > 0)
   worst = delays.max() else return "{total} in all"
   "{total} in all, {delays.size} late, worst {slip_text(worst)}"
 }

@@ -1,0 +1,51 @@
+// Saves a chart's pages in a folder, in place of an earlier run's.
+import io
+import ./chart { Chart }
+
+// The failure for a file that's named like a page, but that this command didn't make.
+pub data NotOurs { name: Text }
+
+// The old pages all go before a new one is saved, so an interrupted run never leaves a mixture.
+pub fn save(folder: Path, drawing: Chart) {
+  // Only this command's own pages are removed, and no file is written over.
+  claim before io.remove(removed, _) { is_our_page(removed) returned true }
+  claim never uses files except [files.read, io.make_folders, io.lock, io.remove, io.save_new]
+
+  io.make_folders(folder)
+  _lock = io.lock("{folder}/")
+
+  // Everything is checked first, so that a refusal leaves the folder as it was.
+  old_pages = io.list_names(folder).filter(name => is_page_name(name))
+  for name in old_pages {
+    if not is_our_page("{folder}/{name}") { fail NotOurs { name } }
+  }
+
+  for name in old_pages {
+    page: Path = "{folder}/{name}"
+    if not is_our_page(page) { fail NotOurs { name } }
+    io.remove(page)
+  }
+
+  count = drawing.layout.pages.size
+  for index in 0..count {
+    io.save_new("{folder}/{page_name(index, count)}", drawing.draw(index))
+  }
+}
+
+// Numbers are padded so that the names sort in the pages' order.
+fn page_name(index: Size, count: Size) -> Text {
+  "page-{(index + 1).zero_pad(max("{count}".size, 2))}.svg"
+}
+
+fn is_page_name(name: Str) -> Bool {
+  name.strip_prefix("page-")?.strip_suffix(".svg") is some(number) and number.to_u64() is not none
+}
+
+fn is_our_page(file: Path) -> Bool { io.read(file).starts_with(chart.signature) }
+
+test "pages are named in order" {
+  expect page_name(0, 9) == "page-01.svg"
+  expect page_name(8, 100) == "page-009.svg"
+  expect is_page_name("page-009.svg")
+  expect not is_page_name(each("page-.svg", "page-1 copy.svg", "page-01.svg.bak", "my-page-01.svg"))
+}
