@@ -9,7 +9,7 @@ pub const faint_ink = "#5d6673"
 pub const late_ink = "#b3261e"
 const early_ink = "#1b6e3c"
 const late_fill = "#f6b8b1"
-const shadow_fill = "#8d949e"
+const shadow_fill = "#9aa1aa"
 
 // A team's colors. Bars are pale, so that a label reads the same on one as off it. None is red,
 // which is kept for lateness.
@@ -73,8 +73,9 @@ pub fn task_bar(across: Interval, top: Int, palette: Palette) -> Html {
   svg.box("bar", across, top + bar_top, bar_height, palette.pale, palette.dark)
 }
 
+// This has no outline of its own, which would strike through a label.
 pub fn overrun(across: Interval, top: Int) -> Html {
-  svg.box("overrun", across, top + bar_top, bar_height, late_fill, late_ink)
+  svg.box("overrun", across, top + bar_top + 20, bar_height - 40, late_fill)
 }
 
 pub fn summary_bar(across: Interval, top: Int, palette: Palette) -> Html {

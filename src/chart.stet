@@ -12,8 +12,8 @@ import ./plan { Plan }
 import ./span { Span }
 import ./svg
 
-const rule_ink = "#aab1bb"
-const grid_ink = "#e3e6ea"
+const rule_ink = "#c3c9d1"
+const grid_ink = "#e9ebef"
 const heading_fill = "#eceff3"
 
 // How far a frame stands out from what's in it.

@@ -5,7 +5,7 @@ import ./plan { Task }
 import ./span { Midnight, Span }
 
 // The space between a bar's end and its label.
-pub const padding = 350
+pub const padding = 400
 
 // The space between the parts of a label.
 const word_gap = 300

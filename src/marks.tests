@@ -13,16 +13,16 @@ fn marked(name: Str, current: Span, planned: Span? = none, note: Str = "") -> Ma
 fn Mark.texts(self) -> List<Text> { @words.map(part => part.text) }
 
 test "a label goes inside its bar, or else after it, or else before it" {
-  expect marked("WWWW", days(10, 20)).label == Interval { left: 5350, right: 8182 }
-  expect marked("WWWW", days(10, 12)).label == Interval { left: 6350, right: 9182 }
-  expect marked("WWWW", days(97, 99)).label == Interval { left: 45_318, right: 48_150 }
+  expect marked("WWWW", days(10, 20)).label == Interval { left: 5400, right: 8232 }
+  expect marked("WWWW", days(10, 12)).label == Interval { left: 6400, right: 9232 }
+  expect marked("WWWW", days(97, 99)).label == Interval { left: 45_268, right: 48_100 }
 }
 
 test "a footprint takes in the shadow and the label" {
   found = marked("WWWW", days(10, 12), days(4, 12))
   expect (found.bar, found.shadow)
     == (some(Interval { left: 5000, right: 6000 }), some(Interval { left: 2000, right: 6000 }))
-  expect found.footprint() == Interval { left: 2000, right: 9182 }
+  expect found.footprint() == Interval { left: 2000, right: 9232 }
 }
 
 test "a label says how far the end has slipped" {

@@ -8,7 +8,7 @@ import ./paper { Paper }
 import ./plan { Plan }
 
 // Unless the user chooses, days get this width, but a window isn't spent on fewer tasks than this.
-const usual_day_width = 400
+const usual_day_width = 350
 const usual_tasks_per_window = 50
 
 // A lane that's taller than a page doesn't begin in fewer rows than this.
