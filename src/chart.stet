@@ -5,6 +5,7 @@ import ./axis { Axis, Period }
 import ./bars { Palette, faint_ink, ink }
 import ./font { Style }
 import ./lanes { Lane }
+import ./legend
 import ./marks { Interval, slip_text }
 import ./pages { Band, Layout, Page }
 import ./paper { axis_tier_height, axis_top, chart_top, margin, row_height }
@@ -105,7 +106,7 @@ fn tick(period: Period, style: Style, top: Int, bottom: Int, stroke: Str) -> Lis
 fn Chart.lane(self, band: Band, page: Page) -> Html {
   palette = Palette.all[band.lane % Palette.all.size]
   first_row = band.first_row + 1
-  var shapes: List<Html> = [@heading(band, palette)]
+  var shapes: List<Html> = [@heading(band, page, palette)]
   for frame in band.block.frames {
     across = Interval {
       left: frame.across.left - frame_outset,
@@ -124,19 +125,34 @@ fn Chart.lane(self, band: Band, page: Page) -> Html {
   svg.group("lane", shapes)
 }
 
-fn Chart.heading(self, band: Band, palette: Palette) -> Html {
+fn Chart.heading(self, band: Band, page: Page, palette: Palette) -> Html {
   lane = @layout.lanes[band.lane]
   width = @layout.paper.chart_width()
   top = row_top(band.first_row)
-  team = Style.heading.shortened(lane.team, width / 2)
+  team = Style.heading.shortened(lane.team, width / 3)
   status = @status(lane)
   remarks = if band.is_continued { "continued · {status}" } else { status }
+  signpost = @signpost(band.lane, page.window)
+  signpost_left = width - 400 - Style.small.width(signpost)
   svg.group("heading", [
     svg.box("band", Interval { left: 0, right: width }, top + 60, 1380, heading_fill),
     svg.box("key", Interval { left: 0, right: 300 }, top + 60, 1380, palette.dark),
     svg.text("team", team, :heading, 700, top + 1070, palette.dark),
     svg.text("status", remarks, :plain, 1500 + Style.heading.width(team), top + 1070, faint_ink),
+    svg.text("signpost", signpost, :small, signpost_left, top + 1040, faint_ink),
   ])
+}
+
+// Says where to find the same lane across each of the window's breaks.
+fn Chart.signpost(self, lane: Size, window: Int) -> Text {
+  var signs = List<Text>()
+  for (side, neighbor) in [("earlier", window - 1), ("later", window + 1)] {
+    if @layout.first_pages.get((neighbor, lane)) is some(index) {
+      signs.push("{side} on page {index + 1}")
+    }
+  }
+
+  signs.join(" · ")
 }
 
 // Sums up a team's tasks over the whole project. Summaries only count in a lane that has nothing
@@ -160,7 +176,11 @@ fn Chart.footer(self, index: Size) -> Html {
   size = @layout.paper
   number = "Page {index + 1} of {@layout.pages.size}"
   left = size.chart_width() - Style.plain.width(number)
-  svg.group("footer", [svg.text("number", number, :plain, left, size.height - margin, faint_ink)])
+  baseline = size.height - margin
+  svg.group("footer", [
+    legend.draw(baseline),
+    svg.text("number", number, :plain, left, baseline, faint_ink),
+  ])
 }
 
 fn row_top(row: Int) -> Int { chart_top + row * row_height }

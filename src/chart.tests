@@ -31,3 +31,14 @@ test "a window with no tasks says so" {
   chart = chart_of("name,start,end\nA,2027-01-01,2027-01-02\nB,2027-12-01,2027-12-02", across: 3)
   expect chart.draw(1).contains("No tasks on these days")
 }
+
+test "a lane points to its pages on the other side of each break" {
+  chart = chart_of(tasks, across: 3)
+  expect chart.draw(0).contains(">later on page 2</text>")
+  expect chart.draw(1).contains(">earlier on page 1 · later on page 3</text>")
+  expect chart.draw(2).contains(">earlier on page 2</text>")
+}
+
+test "every page has the legend" {
+  expect chart_of(tasks, across: 2).draw(each(0, 1)).contains(">Original plan</text>")
+}

@@ -20,7 +20,13 @@ pub data Band { lane: Size, first_row: Size, is_continued: Bool, block: Block }
 // `window` counts the windows before this page's.
 pub data Page { window: Size, scale: Scale, bands: List<Band> = [] }
 
-pub data Layout { paper: Paper, lanes: List<Lane>, pages: List<Page> }
+// `first_pages` has the index of the page on which a lane begins, by its window and the lane.
+pub data Layout {
+  paper: Paper,
+  lanes: List<Lane>,
+  pages: List<Page>,
+  first_pages: Map<(Int, Size), Size>,
+}
 
 // The failure for more pages across than there are days.
 pub data TooFewDays { days: Int }
@@ -46,7 +52,18 @@ pub fn lay_out(plan: Plan, paper: Paper, across: Across?) -> Layout {
     }
   }
 
-  Layout { paper, lanes: outline.lanes, pages }
+  Layout { paper, lanes: outline.lanes, first_pages: first_pages(pages), pages }
+}
+
+fn first_pages(pages: [Page]) -> Map<(Int, Size), Size> {
+  var found = Map<(Int, Size), Size>()
+  for index, page in pages {
+    for band in page.bands {
+      if not band.is_continued { found[(page.window, band.lane)] = index }
+    }
+  }
+
+  found
 }
 
 fn usual_across(days: Int, tasks: Int, paper: Paper) -> Int {
