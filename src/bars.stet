@@ -49,10 +49,8 @@ pub fn draw(task: Task, mark: Mark, scale: Scale, top: Int, palette: Palette) ->
       if not is_cut_left { shapes.push(end_mark(across.left, across, top, palette)) }
       if not is_cut_right { shapes.push(end_mark(across.right, across, top, palette)) }
     } else {
-      shapes.push(task_bar(across, top, palette))
-      if task.overrun() is some(days) and scale.place(days) is some(late) {
-        shapes.push(overrun(late, top))
-      }
+      late = if task.overrun() is some(days) { scale.place(days) } else { none }
+      shapes.push(task_bar(across, late, top, palette))
     }
 
     middle = top + if task.is_summary() { summary_top + 110 } else { bar_top + bar_height / 2 }
@@ -69,13 +67,16 @@ pub fn draw(task: Task, mark: Mark, scale: Scale, top: Int, palette: Palette) ->
   svg.group("task", shapes)
 }
 
-pub fn task_bar(across: Interval, top: Int, palette: Palette) -> Html {
-  svg.box("bar", across, top + bar_top, bar_height, palette.pale, palette.dark)
-}
+// The late part has no outline of its own, which would strike through a label.
+pub fn task_bar(across: Interval, late: Interval?, top: Int, palette: Palette) -> Html {
+  y = top + bar_top
+  var shapes = svg.box("bar", across, y, bar_height, palette.pale)
+  if late is some(part) {
+    shapes.add(svg.box("overrun", part, y, bar_height, late_fill))
+  }
 
-// This has no outline of its own, which would strike through a label.
-pub fn overrun(across: Interval, top: Int) -> Html {
-  svg.box("overrun", across, top + bar_top + 20, bar_height - 40, late_fill)
+  shapes.add(svg.box("outline", across, y, bar_height, "none", palette.dark))
+  shapes
 }
 
 pub fn summary_bar(across: Interval, top: Int, palette: Palette) -> Html {

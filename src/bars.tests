@@ -17,7 +17,7 @@ test "a late task has a shadow, and is red after its planned end" {
   picture = drawn(days(10, 30), days(8, 24))
   expect picture.contains(`class="bar" x="5000" y="170" width="10000" height="1000"`)
   expect picture.contains(`class="shadow" x="4000" y="1260" width="8000" height="180"`)
-  expect picture.contains(`class="overrun" x="12000" y="190" width="3000"`)
+  expect picture.contains(`class="overrun" x="12000" y="170" width="3000"`)
   expect picture.contains(">Dig</text>") and picture.contains(">+6d</text>")
 }
 

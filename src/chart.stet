@@ -80,8 +80,10 @@ fn calendar(page: Page) -> Html {
     shapes.extend(tick(period, :small, axis_top + axis_tier_height, bottom, grid_ink))
   }
 
+  // These lines skip the lower tier, where they could strike through a week's number.
   for period in tiers.coarse {
-    shapes.extend(tick(period, :strong, axis_top, bottom, rule_ink))
+    shapes.extend(tick(period, :strong, axis_top, axis_top + axis_tier_height, rule_ink))
+    shapes.push(svg.line((period.across.left, chart_top), (period.across.left, bottom), rule_ink))
   }
 
   shapes.push(svg.line((edge, axis_top), (edge, bottom), rule_ink))

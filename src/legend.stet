@@ -23,9 +23,9 @@ pub fn draw(baseline: Int) -> Html {
     across = Interval { left, right: left + sample_width }
     top = baseline - entry.rise
     shapes.push(match entry {
-      :current => bars.task_bar(across, top, :blue)
+      :current => bars.task_bar(across, none, top, :blue)
       :planned => bars.shadow(across, top)
-      :late => bars.overrun(across, top)
+      :late => bars.task_bar(across, across, top, :blue)
       :summary => bars.summary_bar(across, top, :blue)
       :cut => bars.arrow(across.right - 400, 400, top, :blue)
     })
