@@ -8,7 +8,7 @@ import ./lanes { Lane }
 import ./legend
 import ./marks { Interval, slip_text }
 import ./pages { Band, Layout, Page }
-import ./paper { axis_tier_height, axis_top, chart_top, margin, row_height }
+import ./paper { Paper, axis_tier_height, axis_top, chart_top, margin, row_height }
 import ./plan { Plan }
 import ./span { Span }
 import ./svg
@@ -46,9 +46,20 @@ pub fn Chart.draw(self, index: Size) -> Text {
   document: Html = """
     <svg xmlns="http://www.w3.org/2000/svg" class="schedule-bars" width="{points(size.width)}" height="{points(size.height)}" viewBox="{-margin} 0 {size.width} {size.height}" font-family="{font.family}" stroke-width="40">
     <title>{@title}, page {index + 1}</title>
+    {print_style(size)}
     {shapes}</svg>\n
     """
   document.xml()
+}
+
+// Without this, a browser prints the page shrunk onto an upright sheet.
+fn print_style(size: Paper) -> Html {
+  match size {
+    :a4 => "<style>@page \{ size: A4 landscape; margin: 0 }</style>"
+    :a3 => "<style>@page \{ size: A3 landscape; margin: 0 }</style>"
+    :letter => "<style>@page \{ size: 11in 8.5in; margin: 0 }</style>"
+    :tabloid => "<style>@page \{ size: 17in 11in; margin: 0 }</style>"
+  }
 }
 
 fn points(length: Size) -> Text { "{length / 100}.{(length % 100).zero_pad(2)}pt" }

@@ -16,6 +16,7 @@ fn chart_of(text: Str, across: Int = 1, title: Str = "Schedule") -> Chart {
 test "a page is the size of its paper, and says what it shows" {
   page = chart_of(tasks, across: 2, title: "R&D").draw(1)
   expect page.contains(`width="841.89pt" height="595.28pt" viewBox="-2800 0 84189 59528"`)
+  expect page.contains(`@page { size: A4 landscape; margin: 0 }`)
   expect page.contains(">R&amp;D</text>")
   expect page.contains(">18 Jan 2027 – 31 Jan 2027</text>")
   expect page.contains(">Page 2 of 2</text>")
