@@ -79,3 +79,20 @@ test "a command line that can't be followed exits with 2" with scenarios {
     expect run_command("in -o in").exit_code == 2 and read_file("in") == tasks
   })
 }
+
+test "whatever fails, old and new pages are never mixed, and the next run mends it" with scenarios {
+  with_tool(() => {
+    expect run_command("in -o out --across 3 --title Old").exit_code == 0
+    var exit_code = 0
+    simulate(() => exit_code = run_command("in -o out --across 2 --title New").exit_code)
+
+    left = [1, 2, 3].filter_map(number => page(number))
+    new_pages = left.count(text => text.contains(">New<"))
+    expect left.all(text => text.ends_with("</svg>\n"))
+    expect new_pages == 0 or new_pages == left.size
+    if exit_code == 0 { expect new_pages == 2 }
+
+    expect run_command("in -o out").exit_code == 0
+    expect page(1) is not none and page(2) is none and page(3) is none
+  })
+}
