@@ -1,0 +1,19 @@
+#!/bin/sh
+# Charts 20,000 tasks in three awkward shapes, and checks that every task is named.
+set -eu
+
+for shape in spread crowded chain; do
+  awk -v shape="$shape" 'BEGIN {
+    print "id,name,team,parent,start,end"
+    for (i = 1; i <= 20000; i++) {
+      month = shape == "spread" ? sprintf("%d-%02d", 2027 + i % 5, 1 + i % 12) : "2027-01"
+      team = shape == "spread" ? i % 31 : 1
+      parent = shape == "chain" && i > 1 ? i - 1 : ""
+      printf "%d,Job %d,Team %d,%s,%s-03,%s-24\n", i, i, team, parent, month, month
+    }
+  }' > tasks.csv
+
+  "$PROGRAM" tasks.csv --out "$shape"
+  named=$(cat "$shape"/* | grep -o '>Job [0-9]*<' | sort -u | wc -l)
+  [ "$named" -eq 20000 ] || { echo "$shape: only $named tasks are named"; exit 1; }
+done
