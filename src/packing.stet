@@ -71,9 +71,17 @@ pub fn sort_for_packing(edit blocks: List<Block>) { blocks.sort_by_int(block => 
 pub fn fill(edit waiting: List<Block>, max_rows: Int) -> Block? {
   claim if result is some(packed) { packed.rows() <= max_rows }
 
+  // As many tasks come out, packed or still waiting, as went in.
+  claim task_count(old waiting) == task_count(waiting) + (result?.cells.size else 0)
+
   first = try waiting.find_where(block => block.rows() <= max_rows)
   var packed = waiting.remove(first)
-  for block in take replace(edit waiting, []) {
+  others = replace(edit waiting, [])
+  spec unpacked = others
+  for at, block in take others {
+    invariant task_count(old waiting)
+      == task_count(waiting) + packed.cells.size + task_count(unpacked[at..])
+
     if packed.highest_room(block, max_rows) is some(row) {
       packed.add(block, row)
     } else {
@@ -83,6 +91,8 @@ pub fn fill(edit waiting: List<Block>, max_rows: Int) -> Block? {
 
   packed
 }
+
+spec fn task_count(blocks: [Block]) -> Int { blocks.sum(block => block.cells.size) }
 
 // Returns the first row from which there's room for the whole rectangle around `other`.
 fn Block.highest_room(self, other: Block, max_rows: Int) -> Size? {
