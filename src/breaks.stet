@@ -78,7 +78,6 @@ fn cuts_by_day(tasks: [Span], first: Midnight, days: Size) -> List<Int> {
 
   var changes = List.filled(days, 0)
   for at, task in tasks {
-    invariant changes.size == days
     invariant every day in 0..days { changes[day] == change_at(tasks[..at], first + day) }
 
     if 0 <= task.start + 1 - first < days { changes[task.start + 1 - first] += 1 }
