@@ -14,3 +14,32 @@
 5. Every bar and shadow stands at its own dates, and the slip beside it is the true number of days.
 6. A page break goes where it cuts the fewest tasks, among the days near an even split.
 7. I never print last week's page among this week's, and never lose a file that the command didn't make.
+
+## Other rules
+### The file
+- Headings may be in any case, with spaces for underscores. An unknown column gets a warning.
+- Cells may be separated by commas, semicolons, tabs or bars. Empty rows are skipped.
+- Line breaks and runs of spaces in a cell become one space.
+- Teams that differ only in case are one team, spelled as it first appears. Ids have to match exactly.
+- A task with no team of its own or above it goes in "No team". Such a summary goes with its children if they share a team, and otherwise in "Across teams".
+- A summary's planned dates are rolled up from the children that have them. Its own are used only if none does.
+- A file with a mistake, or with no tasks, draws nothing and leaves the folder alone.
+
+### The chart
+- Slip is the calendar days from the planned end to the current end. The part of a task's bar after its planned end is red.
+- Lanes are in the order that their teams first appear. A lane's heading counts its tasks over the whole project, leaving out summaries unless it has nothing else.
+- A summary and its subtasks in the same team share a frame, up to five frames deep. Any other subtask says "in" and its summary's name.
+- A label goes inside its bar, or else after it, before it or across it. A summary's goes above its bar.
+- A label that's wider than the page is cut short with an ellipsis. So are a long title, team or "in" note.
+- A task is also named on a page that has only its shadow, or the dotted line from its shadow to its bar. There it says when it now starts.
+- A bar is never drawn less than half a point wide.
+
+### Pages
+- Without `--across`, time is divided into stretches of about 32 weeks on A4, in proportion to the width on other paper, but into no more than one stretch for each 50 tasks.
+- `--across` can't be more than the project's days.
+- A break may move an eighth of a page from the even split. Summaries count among the tasks that it cuts. A tie goes to a Monday, and then to the nearest day.
+- All pages have the same scale, so a shorter stretch leaves room at the right.
+- Pages run through all the lanes for one stretch, and then the next. A lane with nothing in a stretch is left out of it, and a stretch with no tasks gets a page that says so.
+- A lane or a summary's frame is only split down the pages if it's taller than one. Its heading or its summary is then repeated.
+- If the folder has a `page-N.svg` that this command didn't make, the run is refused.
+- A run that's interrupted may leave only some of its pages, or some of the old ones, but never both.
