@@ -22,6 +22,9 @@ Options is cli.Cli {
   tasks as "TASKS", out as "-o --out FOLDER", paper as "--paper", across as "--across N"
 }
 
+// No other code changes a file, so the claims of `output.save` hold for the whole command.
+claim never uses files except [files.read, output.save]
+
 fn run(options: Options) {
   found = project.read(io.read(options.tasks.path()))
   print_remarks("warning: ", found.warnings)

@@ -1,4 +1,5 @@
 // These tests run the real main on a simulated machine.
+import sim
 import server/scenarios { CommandResult, check_concurrent, read_file, run_command, write_file }
 
 const tasks = """
@@ -39,14 +40,43 @@ test "a shorter chart leaves none of the old pages, and all other files" with sc
   })
 }
 
+const not_ours = "page-02.svg wasn't made by this command, so move it or change --out"
+
 test "someone else's page stops the run before anything changes" with scenarios {
+  theirs = each(
+    "",
+    "<svg/>",
+    `<svg xmlns="http://www.w3.org/2000/svg" width="10" height="10"></svg>`,
+    `<svg xmlns="http://www.w3.org/2000/svg" class="schedule-bars-cover"></svg>`,
+    `<svg><svg xmlns="http://www.w3.org/2000/svg" class="schedule-bars"></svg></svg>`,
+  )
   with_tool(() => {
     expect run_command("in -o out").exit_code == 0
     first = page(1)
-    write_file("out/page-02.svg", "<svg/>")
-    expect run_command("in -o out --across 2")
-      == refusal(2, "page-02.svg wasn't made by this command, so move it or change --out")
-    expect page(1) == first and page(2) == "<svg/>"
+    write_file("out/page-02.svg", theirs)
+    expect run_command("in -o out --across 2") == refusal(2, not_ours)
+    expect page(1) == first and page(2) == theirs
+  })
+}
+
+test "a page that someone else saves during a run is never lost" with scenarios {
+  with_tool(() => {
+    expect run_command("in -o out").exit_code == 0
+    operation = each(1..=60)
+    (run, was_free) = sim.pause_at_file_operation(
+      operation,
+      1m,
+      () => run_command("in -o out --across 2"),
+      _ => {
+        is_free = page(2) is none
+        if is_free { write_file("out/page-02.svg", "mine") }
+        is_free
+      },
+    )
+
+    if operation == 60 { expect was_free is none }  // So no operation was left out.
+    if was_free == true { expect page(2) == "mine" }
+    expect run.exit_code == if was_free == true { 2 } else { 0 }
   })
 }
 

@@ -41,7 +41,18 @@ fn is_page_name(name: Str) -> Bool {
   name.strip_prefix("page-")?.strip_suffix(".svg") is some(number) and number.to_u64() is not none
 }
 
-fn is_our_page(file: Path) -> Bool { io.read(file).starts_with(chart.signature) }
+fn is_our_page(file: Path) -> Bool {
+  // A file only passes if it was read, and is an SVG picture that names this command as its maker.
+  // The tag is spelled out so that a change to `chart.signature` can't loosen this.
+  claim if succeeds and result {
+    any io.read(from, _) returned contents {
+      from == file
+        and contents.starts_with(`<svg xmlns="http://www.w3.org/2000/svg" class="schedule-bars"`)
+    }
+  }
+
+  io.read(file).starts_with(chart.signature)
+}
 
 test "pages are named in order" {
   expect page_name(0, 9) == "page-01.svg"
