@@ -41,5 +41,5 @@
 - All pages have the same scale, so a shorter stretch leaves room at the right.
 - Pages run through all the lanes for one stretch, and then the next. A lane with nothing in a stretch is left out of it, and a stretch with no tasks gets a page that says so.
 - A lane or a summary's frame is only split down the pages if it's taller than one. Its heading or its summary is then repeated.
-- If the folder has a `page-N.svg` that this command didn't make, the run is refused.
+- If the folder has a `page-N.svg` that this command didn't make, the run is refused. A link or a folder of that name is never its own.
 - A run that's interrupted may leave only some of its pages, or some of the old ones, but never both.

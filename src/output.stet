@@ -1,4 +1,5 @@
 // Saves a chart's pages in a folder, in place of an earlier run's.
+import file_details
 import io
 import ./chart { Chart }
 
@@ -51,7 +52,9 @@ fn is_our_page(file: Path) -> Bool {
     }
   }
 
-  io.read(file).starts_with(chart.signature)
+  // A link to one of our pages reads like one, but somebody else made it.
+  file_details.metadata(file, follow: false)?.kind == :file
+    and io.read(file).starts_with(chart.signature)
 }
 
 test "pages are named in order" {
