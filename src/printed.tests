@@ -1,12 +1,20 @@
 // Reads a finished SVG page back, so that tests can judge what would be printed.
 import time
 
-pub data Shape { class: Text, left: Int, right: Int, top: Int, bottom: Int, text: Text }
+// A line has the class "line".
+pub data Shape { class: Text, left: Int, right: Int, top: Int, bottom: Int, text: Text = "" }
 
 pub data Drawn { team: Text, shapes: List<Shape> }
 
 // `start` and `end` are the first day on the page and the day after the last, counted from 1970.
-pub data Printed { start: Int, end: Int, tasks: List<Drawn>, headings: List<Shape>, foot: Int }
+pub data Printed {
+  start: Int = 0,
+  end: Int = 0,
+  calendar: List<Shape> = [],
+  tasks: List<Drawn> = [],
+  headings: List<Shape> = [],
+  foot: Int = 0,
+}
 
 pub fn Drawn.shape(self, class: Str) -> Shape? { @shapes.first_where(each => each.class == class) }
 
@@ -15,17 +23,17 @@ pub fn Shape.touches(self, other: Shape) -> Bool {
 }
 
 pub fn read_page(svg: Str) -> Printed {
-  var page = Printed { start: 0, end: 0, tasks: [], headings: [], foot: 0 }
-  var team = "", is_in_task = false
+  var page = Printed {}, team = "", group = ""
   for line in svg.lines() {
     if line.starts_with("<g ") or line == "</g>" {
-      is_in_task = line == `<g class="task">`
-      if is_in_task { page.tasks.push(Drawn { team, shapes: [] }) }
+      group = attribute(line, "class") else ""
+      if group == "task" { page.tasks.push(Drawn { team, shapes: [] }) }
     }
 
     shape = read_shape(line) else continue
     match shape.class {
-      _ if is_in_task => page.tasks[page.tasks.size - 1].shapes.push(shape)
+      _ if group == "task" => page.tasks[page.tasks.size - 1].shapes.push(shape)
+      _ if group == "calendar" => page.calendar.push(shape)
       "band" => page.headings.push(shape)
       "team" => team = shape.text
       "number" => page.foot = shape.top
@@ -42,12 +50,22 @@ pub fn read_page(svg: Str) -> Printed {
 }
 
 fn read_shape(line: Str) -> Shape? {
-  class = try between(line, ` class="`, `"`)
+  if line.starts_with("<line") {
+    return Shape {
+      class: "line",
+      left: try number(line, "x1"),
+      right: try number(line, "x2"),
+      top: try number(line, "y1"),
+      bottom: try number(line, "y2"),
+    }
+  }
+
+  class = try attribute(line, "class")
   left = try number(line, "x")
   y = try number(line, "y")
   if line.starts_with("<rect") {
     right = left + try number(line, "width")
-    return Shape { class, left, right, top: y, bottom: y + try number(line, "height"), text: "" }
+    return Shape { class, left, right, top: y, bottom: y + try number(line, "height") }
   }
 
   size = try number(line, "font-size")
@@ -62,7 +80,9 @@ fn read_shape(line: Str) -> Shape? {
   }
 }
 
-fn number(line: Str, name: Str) -> Int? { between(line, " {name}=\"", `"`)?.to_int() }
+fn number(line: Str, name: Str) -> Int? { attribute(line, name)?.to_int() }
+
+fn attribute(line: Str, name: Str) -> Text? { between(line, " {name}=\"", `"`) }
 
 fn between(line: Str, before: Str, after: Str) -> Text? {
   rest = try line.cut_text(before).1

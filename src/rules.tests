@@ -19,6 +19,7 @@ table ProjectKind | tasks: Int | teams: Int | days: Int | percent_with_parent: I
   many_teams      | 50         | 20         | 400       | 30
   one_family      | 70         | 1          | 30        | 100
   mixed           | 60         | 3          | 3000      | 80
+  decades         | 8          | 2          | 15_000    | 30
 }
 
 fn random_items(kind: ProjectKind, seed: u64) -> List<Item> {
@@ -84,25 +85,46 @@ fn Item.days(self) -> Days {
   outer([@current, @planned else @current]) else panic("there are two")
 }
 
-fn check_chart(given: [Item], size: Paper, across: Int) {
+// Where the days from `start` to `end` belong on a page whose `width` has room for so many `days`.
+data Ruler { start: Int, end: Int, days: Int, width: Int }
+
+fn Ruler.x(self, day: Int) -> Int { (day.clamp(@start, @end) - @start) * @width / @days }
+
+// Returns the left and right of a box for those of the days that are on the page.
+fn Ruler.box(self, days: Days?) -> (Int, Int)? {
+  (start, end) = try days
+  if max(start, @start) >= min(end, @end) { return none }
+  (@x(start), max(@x(end), @x(start) + 50))
+}
+
+// 32 weeks on A4, and in proportion on other paper.
+table usual_days(size: Paper) -> Int {
+  :a4      => 224
+  :a3      => 324
+  :letter  => 210
+  :tabloid => 333
+}
+
+fn check_chart(given: [Item], size: Paper, across: Int?) {
   plan = project.read(as_csv(given)).plan
   items = rolled_up(given)
   whole = outer(items.map(item => item.days())) else panic("there are tasks")
-  count = min(across, whole.1 - whole.0)
-  drawing = Chart { title: "Test", plan, layout: pages.lay_out(plan, size, count) }
+  asked = across.map(count => min(count, whole.1 - whole.0))
+  count = asked else min((whole.1 - whole.0).ceil_div(usual_days(size)), items.size.ceil_div(50))
+  drawing = Chart { title: "Test", plan, layout: pages.lay_out(plan, size, asked) }
   sheets = List.filled_by(drawing.layout.pages.size, at => read_page(drawing.draw(at)))
 
   var windows = sheets.map(sheet => (sheet.start, sheet.end))
   windows.dedup()
   expect windows.size == count and outer(windows) == whole
-  for at in 1..count { expect windows[at - 1].1 == windows[at].0 }
+  check_breaks(windows, whole, items)
 
   longest = windows.map(window => window.1 - window.0).max() else panic("there's a window")
   for sheet in sheets {
+    ruler = Ruler { start: sheet.start, end: sheet.end, days: longest, width: size.width - 5600 }
     check_spacing(sheet, size)
-    for task in sheet.tasks {
-      check_task(task, items[id_of(task)], sheet, longest, size.width - 5600)
-    }
+    check_calendar(sheet.calendar, ruler)
+    for task in sheet.tasks { check_task(task, items[id_of(task)], ruler) }
   }
 
   for window in windows {
@@ -115,6 +137,96 @@ fn check_chart(given: [Item], size: Paper, across: Int) {
       is_summary = items.any(other => other.parent == at)
       expect if not is_due { times == 0 } else if is_summary { times >= 1 } else { times == 1 }
     }
+  }
+}
+
+// Each break cuts the fewest tasks that it can, counting summaries and shadows. A tie goes to a
+// Monday, and then to the nearest day.
+fn check_breaks(windows: [Days], whole: Days, items: [Item]) {
+  spans = items.map(item => item.days())
+  leeway = (whole.1 - whole.0) / (8 * windows.size)
+  for at in 1..windows.size {
+    chosen = windows[at].0
+    even = whole.0 + at * (whole.1 - whole.0) / windows.size
+    expect windows[at - 1].1 == chosen and (chosen - even).abs() <= leeway
+
+    cost = break_cost(chosen, even, spans)
+    for other in even - leeway..=even + leeway { expect cost <= break_cost(other, even, spans) }
+  }
+}
+
+fn break_cost(day: Int, even: Int, spans: [Days]) -> (Int, Bool, Int) {
+  (spans.count(days => days.0 < day < days.1), not is_monday(day), (day - even).abs())
+}
+
+// 5 January 1970 was one.
+fn is_monday(day: Int) -> Bool { day.floor_mod(7) == 4 }
+
+type Unit = day | week | months(Int)
+
+const units: List<Unit> =
+  [Unit.day, :week] + [1, 3, 12, 60, 240, 300, 1200].map(n => Unit.months(n))
+
+// Each of the two tiers marks out some unit, and the upper one's lines go on down the chart.
+fn check_calendar(shapes: [Shape], ruler: Ruler) {
+  uprights = shapes.filter(shape => shape.class == "line" and shape.left == shape.right)
+  [upper, lower, chart] = Set.of(uprights.map(line => line.top)).keys().sorted()
+    else panic("lines begin at three heights")
+  expect lines_from(upper, uprights) == lines_from(chart, uprights) + [ruler.x(ruler.end)]
+
+  for (top, bottom, lines_top) in [(upper, lower, chart), (lower, chart, lower)] {
+    texts = shapes.filter(shape => shape.class == "period" and top <= shape.top < bottom)
+    expect units.any(unit => unit.is_marked_by(lines_from(lines_top, uprights), texts, ruler))
+  }
+}
+
+fn lines_from(top: Int, lines: [Shape]) -> List<Int> {
+  lines.filter(line => line.top == top).map(line => line.left)
+}
+
+// Whether there's a line just where each period begins, and then its true name, if there's room.
+fn Unit.is_marked_by(self, lines: [Int], texts: [Shape], ruler: Ruler) -> Bool {
+  var starts: List<Int> = [ruler.start]
+  for day in ruler.start + 1..ruler.end {
+    if @begins_on(day) { starts.push(day) }
+    if starts.size > lines.size { return false }
+  }
+
+  if starts.map(day => ruler.x(day)) != lines { return false }
+
+  var named = 0
+  for at, left in lines {
+    right = lines.get(at + 1) else ruler.x(ruler.end)
+    if texts.first_where(text => left < text.left and text.right < right) is some(text) {
+      if not @names(time.Date.from_day_number(starts[at])).has(text.text) { return false }
+      named += 1
+    } else if right - left > 2100 {
+      return false
+    }
+  }
+
+  named == texts.size
+}
+
+fn Unit.begins_on(self, day: Int) -> Bool {
+  match self {
+    :day => true
+    :week => is_monday(day)
+    :months(count) => {
+      date = time.Date.from_day_number(day)
+      date.day == 1 and (date.year * 12 + date.month - 1) % count == 0
+    }
+  }
+}
+
+fn Unit.names(self, date: time.Date) -> List<Text> {
+  month = time.month_names[date.month - 1]
+  weekday = ["Mon", "Tue", "Wed", "Thu", "Fri", "Sat", "Sun"][date.weekday() - 1]
+  match self {
+    :day | :week => ["{date.day}", "{weekday} {date.day}"]
+    :months(1) => ["{month} {date.year}", "{month[..3]} {date.year}", "{month[..3]}"]
+    :months(3) => ["Q{(date.month + 2) / 3}"]
+    :months(_) => ["{date.year}"]
   }
 }
 
@@ -136,20 +248,13 @@ fn check_spacing(sheet: Printed, size: Paper) {
   }
 }
 
-fn check_task(task: Drawn, item: Item, sheet: Printed, longest: Int, width: Int) {
+fn check_task(task: Drawn, item: Item, ruler: Ruler) {
   expect task.team == item.team
   name = task.shape("name") else panic("a task isn't named")
   expect name.text == item.name or (item.name.size > 70 and name.text.ends_with("w…"))
 
   for (class, dates) in [("bar", some(item.current)), ("shadow", item.planned)] {
-    var expected: Days? = none
-    if dates is some((start, end)) and start < sheet.end and sheet.start < end {
-      left = (max(start, sheet.start) - sheet.start) * width / longest
-      right = (min(end, sheet.end) - sheet.start) * width / longest
-      expected = (left, max(right, left + 50))
-    }
-
-    expect task.shape(class).map(shape => (shape.left, shape.right)) == expected
+    expect task.shape(class).map(shape => (shape.left, shape.right)) == ruler.box(dates)
   }
 
   slip = item.current.1 - (item.planned else item.current).1
@@ -163,8 +268,14 @@ test "the printed pages keep every rule" (
   kind: ProjectKind,
   seed: u64,
   size: Paper,
-  across: FewAcross,
+  across: FewAcross?,
 ) {
   set_time_limit(120s)
   check_chart(random_items(kind, seed), size, across)
+}
+
+// A quick run draws few inputs for the test above, so this one makes sure of every kind.
+test "every kind of project keeps every rule" {
+  set_time_limit(120s)
+  check_chart(random_items(each(ProjectKind.all), 1), :a4, each(none, some(3)))
 }
