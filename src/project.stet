@@ -21,13 +21,14 @@ pub fn read(bytes: [u8]) -> Project {
 
   links = link(rows)
   order = parents_first(rows, links)
-  teams = given_teams(rows, links, order)
+  spellings = Spellings(rows)
+  teams = given_teams(rows, links, order, spellings)
 
   var plan = Plan(), warnings = found.warnings, places = List.filled(rows.size, Size(0))
   for at in reverse order {
     row = rows[at]
     children = links.children[at].map(child => places[child])
-    team = teams[at] else team_of(children.map(child => plan.tasks[child].about.team))
+    team = teams[at] else spellings.of(team_of(children.map(child => plan.tasks[child].about.team)))
     about = About { line: row.line, name: row.name, team }
     places[at] = plan.tasks.size
     if children.is_empty() {
@@ -107,14 +108,25 @@ fn circle_above(start: Size, links: Links) -> Size {
   at
 }
 
-// Returns each row's own team, or else its nearest ancestor's, as the file first spelled it.
-fn given_teams(rows: [Row], links: Links, parents_first: [Size]) -> List<Text?> {
-  var spellings = Map<Text, Text>(), teams = List<Text?>()
-  for row in rows {
-    spelling = spellings.get_or_insert(unicode.name_key(row.team), row.team)
-    teams.push(if spelling.is_empty() { none } else { spelling })
-  }
+// How the file first spelled each team, by a key that ignores case.
+data Spellings { by_key: Map<Text, Text> }
 
+fn Spellings.new(rows: [Row]) -> Spellings {
+  var by_key = Map<Text, Text>()
+  for row in reverse rows { by_key[unicode.name_key(row.team)] = row.team }
+  Spellings { by_key }
+}
+
+fn Spellings.of(self, team: Str) -> Text { @by_key.get(unicode.name_key(team)) else team }
+
+// Returns each row's own team, or else its nearest ancestor's.
+fn given_teams(
+  rows: [Row],
+  links: Links,
+  parents_first: [Size],
+  spellings: Spellings,
+) -> List<Text?> {
+  var teams = rows.map(row => if row.team.is_empty() { none } else { some(spellings.of(row.team)) })
   for at in parents_first {
     if teams[at] is none and links.parents[at] is some(parent) { teams[at] = teams[parent] }
   }

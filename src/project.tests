@@ -37,6 +37,13 @@ test "a blank team comes from above, or else from below" {
     == ["Across teams", "Site", "No team"]
 }
 
+test "a team that's chosen for a task is spelled as the file spells it" {
+  expect teams_in(["1,A,,,,", "2,B,no team,1,{days}", "3,C,,1,{days}"])
+    == ["no team", "no team", "no team"]
+  expect teams_in(["1,A,,,,", "2,B,ACROSS TEAMS,1,{days}", "3,C,Site,1,{days}"])
+    == ["ACROSS TEAMS", "ACROSS TEAMS", "Site"]
+}
+
 test "broken links are reported" {
   expect mistakes_in([]) == ["1: there are no tasks under the headings"]
   expect mistakes_in([",A,,,{days}", ",B,,,{days}"]).is_empty()

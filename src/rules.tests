@@ -1,89 +1,12 @@
 // Checks the rules in NOTES.md from end to end: a random project goes in as CSV, and the SVG pages
 // that come out are compared with a model that shares no code with the program.
-import random
 import time
 import ./chart { Chart }
+import ./model { Days, Item, ProjectKind, as_csv, outer, random_items }
 import ./pages
 import ./paper { Paper }
 import ./printed { Drawn, Printed, Shape, read_page }
 import ./project
-
-// The first day, and the day after the last.
-type Days = (Int, Int)
-
-data Item { name: Text, team: Text, parent: Size?, current: Days, planned: Days? }
-
-table ProjectKind | tasks: Int | teams: Int | days: Int | percent_with_parent: Int {
-  tiny            | 3          | 2          | 10        | 50
-  flat            | 70         | 1          | 60        | 0
-  many_teams      | 50         | 20         | 400       | 30
-  one_family      | 70         | 1          | 30        | 100
-  mixed           | 60         | 3          | 3000      | 80
-  decades         | 8          | 2          | 15_000    | 30
-}
-
-fn random_items(kind: ProjectKind, seed: u64) -> List<Item> {
-  var rng = random.new(seed), items = List<Item>()
-  for at in 0..kind.tasks {
-    // Choosing the previous task half of the time makes deep families.
-    var parent: Size? = none
-    if at > 0 and rng.below(100) < kind.percent_with_parent {
-      parent = if rng.below(2) == 0 { at - 1 } else { rng.below(at) }
-    }
-
-    letters = if rng.below(15) == 0 { 300 } else { 25 }
-    name = "T{at}:" + "w".repeat(rng.below(letters))
-    current = random_days(edit rng, kind)
-    planned: Days? = match rng.below(4) {
-      0 => none
-      1 => random_days(edit rng, kind)
-      else => (current.0 - rng.below(3), current.1 + rng.below(2))
-    }
-
-    items.push(Item { name, team: "Team {rng.below(kind.teams)}", parent, current, planned })
-  }
-
-  items
-}
-
-fn random_days(edit rng: random.Rng, kind: ProjectKind) -> Days {
-  start = 20_000 + rng.below(kind.days)
-  (start, start + 4 + rng.below(kind.days / 3) - rng.below(4))
-}
-
-fn as_csv(items: [Item]) -> Text {
-  var text = "id,name,team,parent,start,end,planned_start,planned_end\n"
-  for at, item in reverse items {
-    parent = item.parent.map(id => "{id}") else ""
-    planned = item.planned.map(days => cells(days)) else ","
-    text.add("{at},{item.name},{item.team},{parent},{cells(item.current)},{planned}\n")
-  }
-
-  text
-}
-
-fn cells(days: Days) -> Text {
-  "{time.Date.from_day_number(days.0)},{time.Date.from_day_number(days.1 - 1)}"
-}
-
-// Gives each summary the dates of its children, which all come after it.
-fn rolled_up(take items: List<Item>) -> List<Item> {
-  for at in reverse 0..items.size {
-    children = items.filter(item => item.parent == at)
-    if outer(children.map(child => child.current)) is some(days) { items[at].current = days }
-    if outer(children.filter_map(child => child.planned)) is some(days) { items[at].planned = days }
-  }
-
-  items
-}
-
-fn outer(all: [Days]) -> Days? {
-  (try all.map(days => days.0).min(), try all.map(days => days.1).max())
-}
-
-fn Item.days(self) -> Days {
-  outer([@current, @planned else @current]) else panic("there are two")
-}
 
 // Where the days from `start` to `end` belong on a page whose `width` has room for so many `days`.
 data Ruler { start: Int, end: Int, days: Int, width: Int }
@@ -107,7 +30,7 @@ table usual_days(size: Paper) -> Int {
 
 fn check_chart(given: [Item], size: Paper, across: Int?) {
   plan = project.read(as_csv(given)).plan
-  items = rolled_up(given)
+  items = model.settled(given)
   whole = outer(items.map(item => item.days())) else panic("there are tasks")
   asked = across.map(count => min(count, whole.1 - whole.0))
   count = asked else min((whole.1 - whole.0).ceil_div(usual_days(size)), items.size.ceil_div(50))

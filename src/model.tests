@@ -1,0 +1,116 @@
+// Makes random projects, and works out from NOTES.md what their tasks' dates and teams should be.
+// It shares no code with the program.
+import random
+import time
+
+// The first day, and the day after the last.
+pub type Days = (Int, Int)
+
+// A parent is always an earlier item. The file has them in the order of their `rank`.
+pub data Item { rank: Int, name: Text, team: Text, parent: Size?, current: Days, planned: Days? }
+
+pub table ProjectKind | tasks: Int | teams: Int | days: Int | percent_with_parent: Int {
+  tiny                | 3          | 2          | 10        | 50
+  flat                | 70         | 1          | 60        | 0
+  many_teams          | 50         | 20         | 400       | 30
+  one_family          | 70         | 1          | 30        | 100
+  mixed               | 60         | 3          | 3000      | 80
+  decades             | 8          | 2          | 15_000    | 30
+}
+
+pub fn random_items(kind: ProjectKind, seed: u64) -> List<Item> {
+  var rng = random.new(seed), items = List<Item>()
+  var ranks = List.filled_by(kind.tasks, at => at)
+  rng.shuffle(edit ranks)
+  percent_with_team = [100, 70, 30][rng.below(3)]
+  for at, rank in ranks {
+    // Choosing the previous task half of the time makes deep families.
+    var parent: Size? = none
+    if at > 0 and rng.below(100) < kind.percent_with_parent {
+      parent = if rng.below(2) == 0 { at - 1 } else { rng.below(at) }
+    }
+
+    letters = if rng.below(15) == 0 { 300 } else { 25 }
+    name = "T{at}:" + "w".repeat(rng.below(letters))
+    current = random_days(edit rng, kind)
+    planned: Days? = match rng.below(4) {
+      0 => none
+      1 => random_days(edit rng, kind)
+      else => (current.0 - rng.below(3), current.1 + rng.below(2))
+    }
+
+    team: Text = if rng.below(100) < percent_with_team { random_team(edit rng, kind) } else { "" }
+    items.push(Item { rank, name, team, parent, current, planned })
+  }
+
+  items
+}
+
+fn random_team(edit rng: random.Rng, kind: ProjectKind) -> Text {
+  match rng.below(40) {
+    0 => "no team"
+    1 => "ACROSS TEAMS"
+    2..=9 => "TEAM {rng.below(kind.teams)}"
+    else => "Team {rng.below(kind.teams)}"
+  }
+}
+
+fn random_days(edit rng: random.Rng, kind: ProjectKind) -> Days {
+  start = 20_000 + rng.below(kind.days)
+  (start, start + 4 + rng.below(kind.days / 3) - rng.below(4))
+}
+
+pub fn as_csv(items: [Item]) -> Text {
+  var rows = List.filled(items.size, Text())
+  for at, item in items {
+    parent = item.parent.map(id => "{id}") else ""
+    planned = item.planned.map(days => cells(days)) else ","
+    rows[item.rank] = "{at},{item.name},{item.team},{parent},{cells(item.current)},{planned}"
+  }
+
+  "id,name,team,parent,start,end,planned_start,planned_end\n" + rows.join("\n")
+}
+
+fn cells(days: Days) -> Text {
+  "{time.Date.from_day_number(days.0)},{time.Date.from_day_number(days.1 - 1)}"
+}
+
+// Gives each item the team and the dates that it should be drawn with.
+pub fn settled(given: [Item]) -> List<Item> {
+  var items = copy given
+  for at, item in given {
+    if not item.team.is_empty() {
+      items[at].team = first_spelling(item.team, given)
+    } else if item.parent is some(parent) {
+      items[at].team = items[parent].team
+    }
+  }
+
+  for at in reverse 0..items.size {
+    children = items.filter(item => item.parent == at)
+    if outer(children.map(child => child.current)) is some(days) { items[at].current = days }
+    if outer(children.filter_map(child => child.planned)) is some(days) { items[at].planned = days }
+    if items[at].team.is_empty() {
+      items[at].team = match Set.of(children.map(child => child.team)).size {
+        0 => first_spelling("No team", given)
+        1 => children[0].team
+        else => first_spelling("Across teams", given)
+      }
+    }
+  }
+
+  items
+}
+
+fn first_spelling(team: Str, items: [Item]) -> Text {
+  alike = items.filter(item => item.team.equals_no_case_ascii(team))
+  alike.min_by(item => item.rank)?.team else team
+}
+
+pub fn outer(all: [Days]) -> Days? {
+  (try all.map(days => days.0).min(), try all.map(days => days.1).max())
+}
+
+pub fn Item.days(self) -> Days {
+  outer([@current, @planned else @current]) else panic("there are two")
+}
