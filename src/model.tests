@@ -107,6 +107,15 @@ fn first_spelling(team: Str, items: [Item]) -> Text {
   alike.min_by(item => item.rank)?.team else team
 }
 
+// Returns the summaries whose frames the item is in, outermost first.
+pub fn hosts(items: [Item], at: Size) -> List<Size> {
+  parent = items[at].parent else return []
+  if items[parent].team != items[at].team { return [] }
+  (hosts(items, parent) + [parent]).first_items(5)
+}
+
+pub fn is_summary(items: [Item], at: Size) -> Bool { items.any(item => item.parent == at) }
+
 pub fn outer(all: [Days]) -> Days? {
   (try all.map(days => days.0).min(), try all.map(days => days.1).max())
 }
@@ -114,3 +123,5 @@ pub fn outer(all: [Days]) -> Days? {
 pub fn Item.days(self) -> Days {
   outer([@current, @planned else @current]) else panic("there are two")
 }
+
+pub fn Item.slip(self) -> Int { @current.1 - (@planned else @current).1 }

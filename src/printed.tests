@@ -1,8 +1,16 @@
 // Reads a finished SVG page back, so that tests can judge what would be printed.
 import time
 
-// A line has the class "line".
-pub data Shape { class: Text, left: Int, right: Int, top: Int, bottom: Int, text: Text = "" }
+// The box around a shape. A line has the class "line".
+pub data Shape {
+  class: Text,
+  left: Int,
+  right: Int,
+  top: Int,
+  bottom: Int,
+  fill: Text = "",
+  text: Text = "",
+}
 
 pub data Drawn { team: Text, shapes: List<Shape> }
 
@@ -12,11 +20,17 @@ pub data Printed {
   end: Int = 0,
   calendar: List<Shape> = [],
   tasks: List<Drawn> = [],
+  frames: List<Shape> = [],
   headings: List<Shape> = [],
   foot: Int = 0,
 }
 
 pub fn Drawn.shape(self, class: Str) -> Shape? { @shapes.first_where(each => each.class == class) }
+
+// Returns the left and right of each shape of the class.
+pub fn Drawn.sides(self, class: Str) -> List<(Int, Int)> {
+  @shapes.filter(each => each.class == class).map(each => (each.left, each.right))
+}
 
 pub fn Shape.touches(self, other: Shape) -> Bool {
   @left <= other.right and other.left <= @right and @top <= other.bottom and other.top <= @bottom
@@ -34,6 +48,7 @@ pub fn read_page(svg: Str) -> Printed {
     match shape.class {
       _ if group == "task" => page.tasks[page.tasks.size - 1].shapes.push(shape)
       _ if group == "calendar" => page.calendar.push(shape)
+      "frame" => page.frames.push(shape)
       "band" => page.headings.push(shape)
       "team" => team = shape.text
       "number" => page.foot = shape.top
@@ -61,11 +76,18 @@ fn read_shape(line: Str) -> Shape? {
   }
 
   class = try attribute(line, "class")
+  fill = try attribute(line, "fill")
+  if attribute(line, "points") is some(points) {
+    xs = points.words().filter_map(point => point.cut(',').0.to_int()).sorted()
+    ys = points.words().filter_map(point => point.cut(',').1?.to_int()).sorted()
+    return Shape { class, left: xs[0], right: xs[2], top: ys[0], bottom: ys[2], fill }
+  }
+
   left = try number(line, "x")
   y = try number(line, "y")
   if line.starts_with("<rect") {
     right = left + try number(line, "width")
-    return Shape { class, left, right, top: y, bottom: y + try number(line, "height") }
+    return Shape { class, left, right, top: y, bottom: y + try number(line, "height"), fill }
   }
 
   size = try number(line, "font-size")
@@ -76,6 +98,7 @@ fn read_shape(line: Str) -> Shape? {
     right,
     top: y - size,
     bottom: y + size / 4,
+    fill,
     text: try between(line, ">", "<"),
   }
 }

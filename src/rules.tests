@@ -8,16 +8,19 @@ import ./paper { Paper }
 import ./printed { Drawn, Printed, Shape, read_page }
 import ./project
 
+const red = "#f6b8b1"
+
 // Where the days from `start` to `end` belong on a page whose `width` has room for so many `days`.
 data Ruler { start: Int, end: Int, days: Int, width: Int }
 
 fn Ruler.x(self, day: Int) -> Int { (day.clamp(@start, @end) - @start) * @width / @days }
 
-// Returns the left and right of a box for those of the days that are on the page.
-fn Ruler.box(self, days: Days?) -> (Int, Int)? {
-  (start, end) = try days
-  if max(start, @start) >= min(end, @end) { return none }
-  (@x(start), max(@x(end), @x(start) + 50))
+fn Ruler.shows(self, days: Days) -> Bool { max(days.0, @start) < min(days.1, @end) }
+
+// Returns the left and right of the one box that the days need, if any of them is on the page.
+fn Ruler.boxes(self, days: Days?) -> List<(Int, Int)> {
+  (start, end) = days else return []
+  if @shows((start, end)) { [(@x(start), max(@x(end), @x(start) + 50))] } else { [] }
 }
 
 // 32 weeks on A4, and in proportion on other paper.
@@ -47,7 +50,12 @@ fn check_chart(given: [Item], size: Paper, across: Int?) {
     ruler = Ruler { start: sheet.start, end: sheet.end, days: longest, width: size.width - 5600 }
     check_spacing(sheet, size)
     check_calendar(sheet.calendar, ruler)
-    for task in sheet.tasks { check_task(task, items[id_of(task)], ruler) }
+    check_frames(sheet, items)
+    for task in sheet.tasks {
+      expect task.team == items[id_of(task)].team
+      check_shapes(task, items, ruler)
+      check_label(task, items, ruler)
+    }
   }
 
   for window in windows {
@@ -57,7 +65,7 @@ fn check_chart(given: [Item], size: Paper, across: Int?) {
     for at, item in items {
       times = named.count(id => id == at)
       is_due = item.days().0 < window.1 and window.0 < item.days().1
-      is_summary = items.any(other => other.parent == at)
+      is_summary = model.is_summary(items, at)
       expect if not is_due { times == 0 } else if is_summary { times >= 1 } else { times == 1 }
     }
   }
@@ -153,17 +161,19 @@ fn Unit.names(self, date: time.Date) -> List<Text> {
   }
 }
 
-fn id_of(task: Drawn) -> Int {
-  name = task.shape("name") else panic("a task isn't named")
-  name.text[1..].cut(':').0.to_int() else panic("a name begins with its id")
+fn name_of(task: Drawn) -> Shape { task.shape("name") else panic("a task isn't named") }
+
+fn id_of(task: Drawn) -> Size {
+  name_of(task).text[1..].cut(':').0.to_int() else panic("a name begins with its id")
 }
 
-// Nothing of a task touches another task or a heading, or leaves the margins.
+// Nothing of a task touches another task or a heading, and only its arrows go into the margins.
 fn check_spacing(sheet: Printed, size: Paper) {
   var earlier = copy sheet.headings
   for task in sheet.tasks {
     for shape in task.shapes {
-      expect 0 <= shape.left and shape.right <= size.width - 5500 and shape.bottom < sheet.foot
+      expect shape.class == "cut" or (0 <= shape.left and shape.right <= size.width - 5500)
+      expect shape.bottom < sheet.foot
       expect not earlier.any(other => other.touches(shape))
     }
 
@@ -171,18 +181,97 @@ fn check_spacing(sheet: Printed, size: Paper) {
   }
 }
 
-fn check_task(task: Drawn, item: Item, ruler: Ruler) {
-  expect task.team == item.team
-  name = task.shape("name") else panic("a task isn't named")
-  expect name.text == item.name or (item.name.size > 70 and name.text.ends_with("w…"))
+// The frames around a task are headed by just the summaries that it belongs under.
+fn check_frames(sheet: Printed, items: [Item]) {
+  var heads = List.filled(sheet.tasks.size, List<Size>())
+  for frame in sheet.frames.sorted_by(frame => frame.top) {
+    inside = List
+      .filled_by(sheet.tasks.size, at => at)
+      .filter(at => sheet.tasks[at].shapes.any(shape => shape.touches(frame)))
+      .sorted_by(at => name_of(sheet.tasks[at]).top)
+    expect inside.size >= 2
 
-  for (class, dates) in [("bar", some(item.current)), ("shadow", item.planned)] {
-    expect task.shape(class).map(shape => (shape.left, shape.right)) == ruler.box(dates)
+    head = sheet.tasks[inside[0]]
+    expect (name_of(head).top - frame.top).abs() < 100
+    for at in inside {
+      for shape in sheet.tasks[at].shapes {
+        expect shape.touches(frame)
+        expect shape.class == "cut" or (frame.left < shape.left and shape.right < frame.right)
+      }
+    }
+
+    for at in inside[1..] {
+      expect name_of(sheet.tasks[at]).top > name_of(head).bottom
+      heads[at].push(id_of(head))
+    }
   }
 
-  slip = item.current.1 - (item.planned else item.current).1
-  expect task.shape("late").map(shape => shape.text) == if slip > 0 { "+{slip}d" } else { none }
-  expect task.shape("early").map(shape => shape.text) == if slip < 0 { "−{-slip}d" } else { none }
+  for at, task in sheet.tasks { expect heads[at] == model.hosts(items, id_of(task)) }
+}
+
+fn check_shapes(task: Drawn, items: [Item], ruler: Ruler) {
+  item = items[id_of(task)]
+  is_summary = model.is_summary(items, id_of(task))
+  (start, end) = item.current
+  (planned_start, planned_end) = item.planned else item.current
+  expect task.sides("bar") == ruler.boxes(item.current)
+  expect task.sides("outline") == if is_summary { [] } else { ruler.boxes(item.current) }
+  expect task.sides("shadow") == ruler.boxes(item.planned)
+
+  late_days = (max(start, planned_end), end)
+  expect task.sides("overrun") == if is_summary { [] } else { ruler.boxes(late_days) }
+  expect task.shapes.all(shape => (shape.fill == red) == (shape.class == "overrun"))
+  if task.shapes.find_where(shape => shape.class == "overrun") is some(at) {
+    // What's drawn later covers what was drawn before.
+    expect task.shapes[at..].all(shape => shape.class != "bar")
+    expect task.shape("outline")?.fill == "none"
+  }
+
+  is_adrift = planned_end <= start or end <= planned_start
+  expect task.sides("line")
+    == if is_adrift { [(ruler.x(item.days().0), ruler.x(item.days().1))] } else { [] }
+
+  var arrows = List<(Int, Int)>()
+  if start < ruler.start < end { arrows.push((-280, 0)) }
+  if start < ruler.end < end { arrows.push((ruler.x(end), ruler.x(end) + 280)) }
+  expect task.sides("cut") == arrows
+  expect task.sides("end").size
+    == if is_summary and ruler.shows(item.current) { 2 - arrows.size } else { 0 }
+
+  // All of it is on one row.
+  expect task.shapes.all(a => task.shapes.all(b => a.bottom - b.top < 1600))
+}
+
+fn check_label(task: Drawn, items: [Item], ruler: Ruler) {
+  item = items[id_of(task)]
+  words = task.shapes.filter(shape => not shape.text.is_empty())
+  for at in 1..words.size { expect words[at - 1].right < words[at].left }
+
+  // A name is only cut short when the label fills the page.
+  if words[0].text != item.name {
+    expect words[0].text.strip_suffix("w…") is some(kept) and item.name.starts_with(kept)
+    expect item.name.size > 70 and words[words.size - 1].right - words[0].left > ruler.width - 750
+  }
+
+  var expected = List<(Text, Text)>()
+  if item.slip() > 0 { expected.push(("late", "+{item.slip()}d")) }
+  if item.slip() < 0 { expected.push(("early", "−{-item.slip()}d")) }
+  if not ruler.shows(item.current) {
+    date = time.Date.from_day_number(item.current.0)
+    month = time.month_names[date.month - 1]
+    expected.push(("note", "now starts {date.day} {month[..3]} {date.year}"))
+  }
+
+  if item.parent is some(parent) and model.hosts(items, id_of(task)).last() != parent {
+    full = "in {items[parent].name}"
+    last = words[words.size - 1]
+    is_cut_short = last.right - last.left > ruler.width / 5
+      and last.text.strip_suffix("…") is some(kept)
+      and full.starts_with(kept)
+    expected.push(("note", if is_cut_short { last.text } else { full }))
+  }
+
+  expect words[1..].map(shape => (shape.class, shape.text)) == expected
 }
 
 type FewAcross = Int where 1 <= it <= 5
