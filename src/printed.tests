@@ -12,7 +12,9 @@ pub data Shape {
   text: Text = "",
 }
 
-pub data Drawn { team: Text, shapes: List<Shape> }
+pub data Drawn { shapes: List<Shape> }
+
+pub data Heading { band: Shape, team: Text = "", status: Text = "", signpost: Text = "" }
 
 // `start` and `end` are the first day on the page and the day after the last, counted from 1970.
 pub data Printed {
@@ -21,8 +23,15 @@ pub data Printed {
   calendar: List<Shape> = [],
   tasks: List<Drawn> = [],
   frames: List<Shape> = [],
-  headings: List<Shape> = [],
+  headings: List<Heading> = [],
+  number: Text = "",
   foot: Int = 0,
+}
+
+// Returns the team of the nearest heading above the shape, as a reader would find it.
+pub fn Printed.team_at(self, shape: Shape) -> Text? {
+  above = @headings.filter(heading => heading.band.top < shape.top)
+  above.max_by(heading => heading.band.top)?.team
 }
 
 pub fn Drawn.shape(self, class: Str) -> Shape? { @shapes.first_where(each => each.class == class) }
@@ -37,11 +46,11 @@ pub fn Shape.touches(self, other: Shape) -> Bool {
 }
 
 pub fn read_page(svg: Str) -> Printed {
-  var page = Printed {}, team = "", group = ""
+  var page = Printed {}, group = ""
   for line in svg.lines() {
     if line.starts_with("<g ") or line == "</g>" {
       group = attribute(line, "class") else ""
-      if group == "task" { page.tasks.push(Drawn { team, shapes: [] }) }
+      if group == "task" { page.tasks.push(Drawn { shapes: [] }) }
     }
 
     shape = read_shape(line) else continue
@@ -49,9 +58,11 @@ pub fn read_page(svg: Str) -> Printed {
       _ if group == "task" => page.tasks[page.tasks.size - 1].shapes.push(shape)
       _ if group == "calendar" => page.calendar.push(shape)
       "frame" => page.frames.push(shape)
-      "band" => page.headings.push(shape)
-      "team" => team = shape.text
-      "number" => page.foot = shape.top
+      "band" => page.headings.push(Heading { band: shape })
+      "team" => page.headings[page.headings.size - 1].team = shape.text
+      "status" => page.headings[page.headings.size - 1].status = shape.text
+      "signpost" => page.headings[page.headings.size - 1].signpost = shape.text
+      "number" => (page.number, page.foot) = (shape.text, shape.top)
       "dates" => {
         words = shape.text.words().list()
         page.start = read_day(words[..3])

@@ -46,29 +46,84 @@ fn check_chart(given: [Item], size: Paper, across: Int?) {
   check_breaks(windows, whole, items)
 
   longest = windows.map(window => window.1 - window.0).max() else panic("there's a window")
-  for sheet in sheets {
+  for index, sheet in sheets {
+    expect sheet.number == "Page {index + 1} of {sheets.size}"
     ruler = Ruler { start: sheet.start, end: sheet.end, days: longest, width: size.width - 5600 }
     check_spacing(sheet, size)
     check_calendar(sheet.calendar, ruler)
+    check_headings(sheets, index, items)
     check_frames(sheet, items)
     for task in sheet.tasks {
-      expect task.team == items[id_of(task)].team
+      expect sheet.team_at(name_of(task)) == items[id_of(task)].team
       check_shapes(task, items, ruler)
       check_label(task, items, ruler)
     }
   }
 
   for window in windows {
-    named = sheets
-      .filter(sheet => sheet.start == window.0)
-      .flat_map(sheet => sheet.tasks.map(task => id_of(task)))
-    for at, item in items {
-      times = named.count(id => id == at)
-      is_due = item.days().0 < window.1 and window.0 < item.days().1
-      is_summary = model.is_summary(items, at)
-      expect if not is_due { times == 0 } else if is_summary { times >= 1 } else { times == 1 }
-    }
+    check_window(sheets.filter(sheet => sheet.start == window.0), window, items)
   }
+}
+
+// The pages of one stretch of time have all of its tasks and lanes, and no others.
+fn check_window(sheets: [Printed], window: Days, items: [Item]) {
+  named = sheets.flat_map(sheet => sheet.tasks.map(task => id_of(task)))
+  var busy_teams = Set<Text>()
+  for at, item in items {
+    times = named.count(id => id == at)
+    is_due = item.days().0 < window.1 and window.0 < item.days().1
+    is_summary = model.is_summary(items, at)
+    expect if not is_due { times == 0 } else if is_summary { times >= 1 } else { times == 1 }
+    if is_due { busy_teams.add(item.team) }
+  }
+
+  teams = Set.of(items.sorted_by(item => item.rank).map(item => item.team)).keys()
+  var lanes = sheets.flat_map(sheet => sheet.headings.map(heading => heading.team))
+  lanes.dedup()
+  expect lanes == teams.filter(team => busy_teams.has(team))
+
+  for sheet in sheets {
+    expect sheet.calendar.any(shape => shape.class == "empty") == named.is_empty()
+    expect not sheet.tasks.is_empty() or sheets.size == 1
+  }
+}
+
+fn check_headings(sheets: [Printed], index: Size, items: [Item]) {
+  sheet = sheets[index]
+  for heading in sheet.headings {
+    team = heading.team
+    first = sheets.find_where(other => other.start == sheet.start and has_lane(other, team))
+    counts = status(items, team)
+    expect heading.status == if first == index { counts } else { "continued · {counts}" }
+
+    var signs = List<Text>()
+    if sheets.find_where(other => other.end == sheet.start and has_lane(other, team)) is some(at) {
+      signs.push("earlier on page {at + 1}")
+    }
+
+    if sheets.find_where(other => other.start == sheet.end and has_lane(other, team)) is some(at) {
+      signs.push("later on page {at + 1}")
+    }
+
+    expect heading.signpost == signs.join(" · ")
+  }
+}
+
+fn has_lane(sheet: Printed, team: Str) -> Bool { sheet.headings.any(each => each.team == team) }
+
+fn status(items: [Item], team: Str) -> Text {
+  members = List.filled_by(items.size, at => at).filter(at => items[at].team == team)
+  work = members.filter(at => not model.is_summary(items, at))
+  (counted, total) = if work.is_empty() {
+    (members, members.size.with_noun("summary", "summaries"))
+  } else {
+    (work, work.size.with_noun("task", "tasks"))
+  }
+
+  slips = counted.map(at => items[at].slip()).sorted()
+  late = slips.count(days => days > 0)
+  if late == 0 { return "{total} in all" }
+  "{total} in all, {late} late, worst +{slips[slips.size - 1]}d"
 }
 
 // Each break cuts the fewest tasks that it can, counting summaries and shadows. A tie goes to a
@@ -169,7 +224,7 @@ fn id_of(task: Drawn) -> Size {
 
 // Nothing of a task touches another task or a heading, and only its arrows go into the margins.
 fn check_spacing(sheet: Printed, size: Paper) {
-  var earlier = copy sheet.headings
+  var earlier = sheet.headings.map(heading => heading.band)
   for task in sheet.tasks {
     for shape in task.shapes {
       expect shape.class == "cut" or (0 <= shape.left and shape.right <= size.width - 5500)
