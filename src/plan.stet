@@ -1,5 +1,5 @@
 // The project's tasks, with every summary's dates rolled up from its children.
-import ./span { Span }
+import ./span { Midnight, Span }
 
 // What the file says about a task, apart from its dates.
 pub data About { line: Int, name: Text, team: Text }
@@ -16,6 +16,8 @@ pub type Plan { pub readonly tasks: List<Task> = [] }
   claim every task in @tasks {
     if task.children.size > 0 { is_rolled_up(task.current, task.children, @tasks) }
   }
+  // Its plan does the same, over the children that were planned.
+  claim every task in @tasks { is_plan_rolled_up(task.planned, task.children, @tasks) }
 
 spec fn is_rolled_up(span: Span, children: [Size], tasks: [Task]) -> Bool {
   (every child in children { child < tasks.size })
@@ -25,15 +27,36 @@ spec fn is_rolled_up(span: Span, children: [Size], tasks: [Task]) -> Bool {
     and (any child in children { tasks[child].current.end == span.end })
 }
 
+spec fn is_plan_rolled_up(planned: Span?, children: [Size], tasks: [Task]) -> Bool {
+  if any child in children { child >= tasks.size } { return false }
+  if every child in children { tasks[child].planned is none } { return true }
+  whole = planned else return false
+  (every child in children {
+    if tasks[child].planned is some(own) { whole.covers(own) }
+  })
+    and (any child in children {
+      tasks[child].planned is some(own) and own.start == whole.start
+    })
+    and (any child in children { tasks[child].planned is some(own) and own.end == whole.end })
+}
+
 pub fn Plan.new() -> Plan { Plan {} }
 
 pub fn Plan.add_task(edit self, take about: About, current: Span, planned: Span?) {
+  claim @tasks == old @tasks + [Task { about: old about, children: [], current, planned }]
+
   @tasks.push(Task { about, children: [], current, planned })
 }
 
 // `own_plan` is only used if none of the children was planned, as when a task is broken down later.
 pub fn Plan.add_summary(edit self, take about: About, take children: List<Size>, own_plan: Span?) {
   require children.size > 0, children.all(child => child < @tasks.size)
+
+  claim @tasks.size == old @tasks.size + 1 and (old @tasks).is_prefix_of(@tasks)
+  claim @tasks.last() is some(added) and added.about == old about and added.children == old children
+  claim if every child in old children { (old @tasks)[child].planned is none } {
+    @tasks[old @tasks.size].planned == own_plan
+  }
 
   var current = @tasks[children[0]].current
   for at, child in children {
@@ -47,6 +70,13 @@ pub fn Plan.add_summary(edit self, take about: About, take children: List<Size>,
 }
 
 fn hull_of(spans: [Span]) -> Span? {
+  claim (result is none) == spans.is_empty()
+  claim if result is some(whole) {
+    (every span in spans { whole.covers(span) })
+      and (any span in spans { span.start == whole.start })
+      and (any span in spans { span.end == whole.end })
+  }
+
   var hull = try spans.first()
   for span in spans { hull = hull.hull(span) }
   hull
@@ -59,6 +89,11 @@ pub fn Task.slip(self) -> Int? { @planned.map(planned => @current.end - planned.
 
 // Returns the days of the task that come after its planned end, if there are any.
 pub fn Task.overrun(self) -> Span? {
+  claim every day: Midnight {
+    (result is some(late) and late.has(day))
+      == (@current.has(day) and @planned is some(original) and original.end <= day)
+  }
+
   planned = try @planned
   if @current.end <= planned.end { return none }
   Span { start: max(@current.start, planned.end), end: @current.end }

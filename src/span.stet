@@ -20,6 +20,11 @@ pub fn Span.first_date(self) -> time.Date { time.Date.from_day_number(@start) }
 
 pub fn Span.last_date(self) -> time.Date { time.Date.from_day_number(@end - 1) }
 
+// Whether the day that begins at `midnight` is one of the span's.
+pub spec fn Span.has(self, midnight: Int) -> Bool { @start <= midnight < @end }
+
+pub spec fn Span.covers(self, other: Span) -> Bool { @start <= other.start and other.end <= @end }
+
 // Returns the shortest span that covers both.
 pub fn Span.hull(self, other: Span) -> Span {
   Span { start: min(@start, other.start), end: max(@end, other.end) }
