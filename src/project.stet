@@ -1,7 +1,7 @@
 // Links the rows of a file into a plan: finds each task's parent and team, and adds it.
 import unicode
 import ./plan { About, Plan, Task }
-import ./sheet { Mistakes, Remark, Row }
+import ./sheet { Mistakes, Remark, Row, Sheet }
 import ./span { Span }
 
 pub data Project { plan: Plan, warnings: List<Remark> }
@@ -10,10 +10,53 @@ const no_team = "No team"
 const mixed_teams = "Across teams"
 
 // How the rows are related. Both lists have an entry for each row, and name rows by their places.
-data Links { parents: List<Size?>, children: List<List<Size>> }
+type Links { parents: List<Size?>, children: List<List<Size>> }
+  claim @parents.size == @children.size
+  claim every at, family in @children {
+    has_no_repeats(family)
+      and every child in family { child < @parents.size and @parents[child] == at }
+  }
 
-pub fn read(bytes: [u8]) -> Project {
-  found = sheet.read(bytes)
+spec fn has_no_repeats(places: [Size]) -> Bool {
+  every j in 0..places.size {
+    every i in 0..j { places[i] != places[j] }
+  }
+}
+
+spec fn is_child_of(child: Row, parent: Row) -> Bool {
+  not child.parent.is_empty() and child.parent == parent.id
+}
+
+// Whether `places` pairs off the rows with the tasks, and each task is what its row says.
+spec fn is_faithful(tasks: [Task], rows: [Row], places: [Size]) -> Bool {
+  places.size == rows.size
+    and has_no_repeats(places)
+    and (every place in 0..tasks.size {
+      any taken in places { taken == place }
+    })
+    and every at, row in rows {
+      places[at] < tasks.size
+        and says_the_same(tasks[places[at]], row)
+        and every other in 0..rows.size {
+          tasks[places[at]].children.has(places[other]) == is_child_of(rows[other], row)
+        }
+    }
+}
+
+spec fn says_the_same(task: Task, row: Row) -> Bool {
+  task.about.line == row.line
+    and task.about.name == row.name
+    and if task.children.size == 0 { row.current == task.current and row.planned == task.planned }
+}
+
+pub fn read(bytes: [u8]) -> Project { from_sheet(sheet.read(bytes)) }
+
+fn from_sheet(found: Sheet) -> Project {
+  // Each row becomes one task, whose children are just the rows that name it as their parent.
+  claim if succeeds {
+    any places: List<Size> { is_faithful(result.plan.tasks, found.rows, places) }
+  }
+
   rows = found.rows
   if rows.is_empty() {
     fail sheet.mistake(1, "there are no tasks under the headings")
@@ -25,9 +68,38 @@ pub fn read(bytes: [u8]) -> Project {
   teams = given_teams(rows, links, order, spellings)
 
   var plan = Plan(), warnings = found.warnings, places = List.filled(rows.size, Size(0))
-  for at in reverse order {
+  for step, at in reverse order {
+    invariant plan.tasks.size == order.size - step and places.size == rows.size
+    invariant every done in step..order.size { places[order[done]] == order.size - 1 - done }
+    invariant every place, task in plan.tasks {
+      says_the_same(task, rows[order[order.size - 1 - place]])
+    }
+
+    invariant every place, task in plan.tasks {
+      every other in 0..order.size {
+        task.children.has(order.size - 1 - other)
+          == (links.parents[order[other]] == order[order.size - 1 - place])
+      }
+    }
+
     row = rows[at]
     children = links.children[at].map(child => places[child])
+    prove every other in 0..order.size {
+      if links.parents[order[other]] == at { other > step }
+    }
+
+    prove every child in links.children[at] {
+      order.find(child) is some(other) and other > step and places[child] == order.size - 1 - other
+    }
+
+    prove every place in children {
+      place < plan.tasks.size and links.parents[order[order.size - 1 - place]] == at
+    }
+
+    prove every other in 0..order.size {
+      children.has(order.size - 1 - other) == (links.parents[order[other]] == at)
+    }
+
     team = teams[at] else spellings.of(team_of(children.map(child => plan.tasks[child].about.team)))
     about = About { line: row.line, name: row.name, team }
     places[at] = plan.tasks.size
@@ -39,12 +111,32 @@ pub fn read(bytes: [u8]) -> Project {
     }
   }
 
+  prove every at in 0..rows.size {
+    places[at] < order.size and order[order.size - 1 - places[at]] == at
+  }
+
+  prove every place in 0..order.size { places[order[order.size - 1 - place]] == place }
+  prove is_faithful(plan.tasks, rows, places)
   Project { plan, warnings: warnings.sorted_by(warning => warning.line) }
 }
 
 fn link(rows: [Row]) -> Links {
+  claim if succeeds {
+    result.parents.size == rows.size and every child in 0..rows.size {
+      every parent in 0..rows.size {
+        (result.parents[child] == parent) == is_child_of(rows[child], rows[parent])
+          and result.children[parent].has(child) == is_child_of(rows[child], rows[parent])
+      }
+    }
+  }
+
   var by_id = Map<Text, Size>(), mistakes = List<Remark>()
   for at, row in rows {
+    invariant every id, first in by_id { first < at and rows[first].id == id and not id.is_empty() }
+    invariant if mistakes.is_empty() {
+      every done in 0..at { rows[done].id.is_empty() or by_id.get(rows[done].id) == done }
+    }
+
     if by_id.get(row.id) is some(first) {
       mistakes.push(remark(row, "the id \"{row.id}\" is already used on line {rows[first].line}"))
     } else if not row.id.is_empty() {
@@ -52,9 +144,20 @@ fn link(rows: [Row]) -> Links {
     }
   }
 
+  spec has_clash = not mistakes.is_empty()
   parents: List<Size?> = rows.map(row => copy by_id.get(row.parent))
   var children = List.filled(rows.size, List<Size>())
   for at, row in rows {
+    invariant if has_clash { not mistakes.is_empty() }
+    invariant children.size == rows.size
+    invariant every parent, family in children {
+      has_no_repeats(family) and every child in family { child < at and parents[child] == parent }
+    }
+
+    invariant every child in 0..at {
+      if parents[child] is some(parent) { children[parent].has(child) }
+    }
+
     if parents[at] is some(parent) {
       children[parent].push(at)
     } else if not row.parent.is_empty() {
@@ -77,12 +180,34 @@ fn link(rows: [Row]) -> Links {
 
 // Orders the rows so that each comes after its parent, and fails if their parents form a circle.
 fn parents_first(rows: [Row], links: Links) -> List<Size> {
+  require links.parents.size == rows.size
+
+  claim if succeeds {
+    has_no_repeats(result)
+      and (every at in 0..rows.size { result.has(at) })
+      and every step, at in result {
+        at < rows.size and if links.parents[at] is some(parent) { result[..step].has(parent) }
+      }
+  }
+
   var order = List<Size>(), next = 0
   for at, parent in links.parents {
+    invariant has_no_repeats(order)
+    invariant every top in order { top < at and links.parents[top] is none }
+
     if parent is none { order.push(at) }
   }
 
   while next < order.size {
+    invariant 0 <= next <= order.size and has_no_repeats(order)
+    invariant every step, at in order {
+      at < rows.size
+        and if links.parents[at] is some(parent) {
+          any i in 0..min(step, next) { order[i] == parent }
+        }
+    }
+
+    prove every child in links.children[order[next]] { not order.has(child) }
     order.extend(links.children[order[next]])
     next += 1
   }
