@@ -40,6 +40,8 @@ pub fn Style.width(self, text: Str) -> Size {
 
 // Returns the text if it fits, and otherwise as much of it as fits before an ellipsis.
 pub fn Style.shortened(self, text: Str, room: Int) -> Text {
+  claim if @width(text) <= room { result == text } else { result.ends_with("…") }
+
   if @width(text) <= room { return text }
 
   var kept = "", used = @width("…")

@@ -27,6 +27,8 @@ pub fn Scale.x(self, midnight: Midnight) -> Int { (midnight - @window.start) * @
 
 // Returns where the part of `span` that's in the window goes, if there is one.
 pub fn Scale.place(self, span: Span) -> Interval? {
+  claim stands_at(result, span, self)
+
   shown = try span.shared_with(@window)
   Interval { left: @x(shown.start), right: @x(shown.end) }
 }
@@ -54,10 +56,8 @@ pub fn Mark.footprint(self) -> Interval {
 // Marks the task at `place` in the plan, unless none of its days are in the window. `note` follows
 // its name, unless it's empty.
 pub fn mark(place: Size, task: Task, note: Str, scale: Scale) -> Mark? {
-  // A task has a mark on every page that shows a day of its bar or of its shadow.
-  claim if meets(task.current, scale.window) { result is not none }
-  claim if task.planned is some(planned) and meets(planned, scale.window) { result is not none }
-  claim if result is some(made) { made.task == place }
+  claim (result is not none) == task.is_in(scale.window)
+  claim if result is some(made) { made.task == place and made.shows(task, scale) }
 
   reach = try scale.place(task.extent())
   bar = scale.place(task.current)
@@ -75,7 +75,60 @@ pub fn mark(place: Size, task: Task, note: Str, scale: Scale) -> Mark? {
   Mark { task: place, reach, bar, shadow, label: Interval { left, right: left + width }, words }
 }
 
-spec fn meets(a: Span, b: Span) -> Bool { a.start < b.end and b.start < a.end }
+// Whether the mark tells the truth about the task, on a page with this scale.
+pub spec fn Mark.shows(self, task: Task, scale: Scale) -> Bool {
+  opaque
+  stands_at(@bar, task.current, scale)
+    and stands_at(@shadow, task.planned, scale)
+    and gives_name(@words, task.about.name, scale.width)
+    and gives_slip(@words, task.current.end - (task.planned else task.current).end)
+    and (every part in @words { @label.left + part.end() <= @label.right })
+    and @label.right <= scale.width
+    and (0 <= @label.left or @label.right - @label.left > scale.width)
+}
+
+// Whether `shape` runs over just those of the days that are on the page.
+spec fn stands_at(shape: Interval?, days: Span?, scale: Scale) -> Bool {
+  span = days else return shape is none
+  first = max(span.start, scale.window.start) - scale.window.start
+  last = min(span.end, scale.window.end) - scale.window.start
+  if first >= last { return shape is none }
+
+  shape is some(across)
+    and across.left == first * scale.width / scale.full_days
+    and across.right == last * scale.width / scale.full_days
+    and 0 <= across.left
+    and across.right <= scale.width
+}
+
+// A label begins with the whole name, unless that would make it wider than the chart.
+spec fn gives_name(words: [Words], name: Str, chart_width: Int) -> Bool {
+  first = words.first() else return false
+  rest = words[words.size - 1].end() - first.end()
+  first.tone == :name
+    and if first.style.width(name) + rest <= chart_width {
+      first.text == name
+    } else {
+      first.text.ends_with("…")
+    }
+}
+
+// Any slip follows the name, and the rest of the label is notes.
+spec fn gives_slip(words: [Words], days: Int) -> Bool {
+  if days == 0 {
+    return every at in 1..words.size { words[at].tone == :note }
+  }
+
+  slip = words.get(1) else return false
+  (every at in 2..words.size { words[at].tone == :note })
+    and if days > 0 {
+      slip.tone == :late and slip.text == "+{days}d"
+    } else {
+      slip.tone == :early and slip.text == "−{-days}d"
+    }
+}
+
+spec fn Words.end(self) -> Int { @offset + @style.width(@text) }
 
 // A label goes inside its bar, or after it, or before it. If it fits nowhere, it lies across it.
 fn label_start(bar: Interval, width: Size, chart_width: Size) -> Int {
@@ -92,6 +145,10 @@ fn label_start(bar: Interval, width: Size, chart_width: Size) -> Int {
 
 // The name gets all of the chart's width that the rest of the label leaves.
 fn words_for(task: Task, note: Str, is_elsewhere: Bool, chart_width: Size) -> List<Words> {
+  claim gives_name(result, task.about.name, chart_width)
+  claim gives_slip(result, task.current.end - (task.planned else task.current).end)
+  claim every part in result { part.end() <= result[result.size - 1].end() }
+
   var tail = List<Words>()
   if task.slip() is some(days) and days != 0 {
     append(edit tail, slip_text(days), :strong, if days > 0 { :late } else { :early })
@@ -110,7 +167,21 @@ fn words_for(task: Task, note: Str, is_elsewhere: Bool, chart_width: Size) -> Li
   room = chart_width - next_offset(tail)
   var words = List<Words>()
   append(edit words, style.shortened(task.about.name, room), style, :name)
-  for part in tail { append(edit words, part.text, part.style, part.tone) }
+  spec name = words[0]
+  prove tail.size == 0 or tail[0].offset == 0
+  prove every at in 1..tail.size { tail[at].offset == tail[at - 1].end() + word_gap }
+  for at, part in tail {
+    invariant words.size == at + 1 and words[0] == name
+    invariant every done in 0..at {
+      words[done + 1].text == tail[done].text and words[done + 1].tone == tail[done].tone
+    }
+
+    invariant at == 0 or words[at].end() == name.end() + word_gap + tail[at - 1].end()
+    invariant every done in words { done.end() <= words[at].end() }
+
+    append(edit words, part.text, part.style, part.tone)
+  }
+
   words
 }
 

@@ -102,5 +102,15 @@ pub fn Task.overrun(self) -> Span? {
 // Returns all the days that the task's bar and its shadow take up, with any between them.
 pub fn Task.extent(self) -> Span { @current.hull(@planned else @current) }
 
+// The same days as `extent`, stated apart from it for the claims that judge the layout.
+pub spec fn Task.first_midnight(self) -> Int { min(@current.start, (@planned else @current).start) }
+
+pub spec fn Task.last_midnight(self) -> Int { max(@current.end, (@planned else @current).end) }
+
+// Whether the window has a day of the task's bar or its shadow, or one between them.
+pub spec fn Task.is_in(self, window: Span) -> Bool {
+  @first_midnight() < window.end and window.start < @last_midnight()
+}
+
 // Returns the days that the chart has to show, or none if there are no tasks.
 pub fn Plan.extent(self) -> Span? { hull_of(@tasks.map(task => task.extent())) }
