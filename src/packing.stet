@@ -47,7 +47,21 @@ spec fn has_ink_at(mark: Mark, x: Int) -> Bool {
     or (mark.shadow is some(shadow) and shadow.left <= x <= shadow.right)
 }
 
+// How many times the block has this very mark.
+pub spec fn Block.copies(self, mark: Mark) -> Int { @cells.count(cell => cell.mark == mark) }
+
+pub spec fn copies_in(blocks: [Block], mark: Mark) -> Int {
+  claim result >= 0
+  claim (result > 0) == any block in blocks { block.copies(mark) > 0 }
+
+  blocks.sum(block => block.copies(mark))
+}
+
 pub fn Block.of(take mark: Mark) -> Block {
+  claim every other: Mark {
+    result.copies(other) == if other == old mark { 1 } else { 0 }
+  }
+
   across = mark.footprint()
   Block { cells: [Cell { row: 0, mark }], frames: [], across, row_ends: [across.right] }
 }
@@ -56,6 +70,11 @@ pub fn Block.rows(self) -> Size { @row_ends.size }
 
 // Returns a block with `summary` on a row of its own above `members`, and a frame around them all.
 pub fn family(take summary: Mark, members: Block) -> Block {
+  claim result.rows() == members.rows() + 1
+  claim every mark: Mark {
+    result.copies(mark) == members.copies(mark) + if mark == old summary { 1 } else { 0 }
+  }
+
   var block = Block.of(summary)
   block.add(members, 1)
   block.frames.push(Frame { first_row: 0, rows: block.rows(), across: block.across })
@@ -64,7 +83,11 @@ pub fn family(take summary: Mark, members: Block) -> Block {
 }
 
 // Packing from left to right is what keeps the number of rows low.
-pub fn sort_for_packing(edit blocks: List<Block>) { blocks.sort_by_int(block => block.across.left) }
+pub fn sort_for_packing(edit blocks: List<Block>) {
+  claim every mark: Mark { copies_in(blocks, mark) == copies_in(old blocks, mark) }
+
+  blocks.sort_by_int(block => block.across.left)
+}
 
 // Packs as many of the waiting blocks as fit in `max_rows`, in order, and leaves the others
 // waiting. Returns none if none of them fits.
@@ -74,6 +97,13 @@ pub fn fill(edit waiting: List<Block>, max_rows: Int) -> Block? {
   // As many tasks come out, packed or still waiting, as went in.
   claim task_count(old waiting) == task_count(waiting) + (result?.cells.size else 0)
 
+  // They're the same tasks: no mark is lost, repeated or changed.
+  claim every mark: Mark {
+    copies_in(old waiting, mark) == copies_in(waiting, mark) + (result?.copies(mark) else 0)
+  }
+
+  claim (result is none) == every block in old waiting { block.rows() > max_rows }
+
   first = try waiting.find_where(block => block.rows() <= max_rows)
   var packed = waiting.remove(first)
   others = replace(edit waiting, [])
@@ -81,6 +111,10 @@ pub fn fill(edit waiting: List<Block>, max_rows: Int) -> Block? {
   for at, block in take others {
     invariant task_count(old waiting)
       == task_count(waiting) + packed.cells.size + task_count(unpacked[at..])
+    invariant every mark: Mark {
+      copies_in(old waiting, mark)
+        == copies_in(waiting, mark) + packed.copies(mark) + copies_in(unpacked[at..], mark)
+    }
 
     if packed.highest_room(block, max_rows) is some(row) {
       packed.add(block, row)
@@ -113,6 +147,10 @@ fn Block.has_room(self, other: Block, first_row: Size) -> Bool {
 
 fn Block.add(edit self, other: Block, first_row: Size) {
   proved require first_row <= @rows() and @has_room(other, first_row)
+
+  claim every mark: Mark {
+    @copies(mark) == (old self).copies(mark) + other.copies(mark)
+  }
 
   @row_ends.grow_to(first_row + other.rows(), other.across.right)
   for row in first_row..first_row + other.rows() { @row_ends[row] = other.across.right }
