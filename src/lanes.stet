@@ -1,7 +1,8 @@
 // Groups a plan's tasks by team, and within a team under their summaries.
-import ./marks { Scale }
-import ./packing { Block }
-import ./plan { Plan }
+import ./marks { Mark, Scale }
+import ./packing { Block, copies_in, has_task }
+import ./plan { Plan, Task }
+import ./span { Span }
 
 // Each frame takes a row of every page that it's on, so deeper summaries go without one.
 pub const max_nested_frames = 5
@@ -13,13 +14,64 @@ pub data Lane { team: Text, tasks: List<Size> = [], outermost: List<Size> = [] }
 // each task whose frame doesn't show it.
 pub type Outline { pub readonly lanes: List<Lane>, members: List<List<Size>>, notes: List<Text> }
 
+// Whether every task has a lane for its team, and is either outermost there or in a frame.
+pub spec fn Outline.is_of(self, tasks: [Task]) -> Bool {
+  are_frames(@members, tasks)
+    and (every task in tasks {
+      any lane in @lanes { lane.team == task.about.team }
+    })
+    and every lane in @lanes { is_lane(lane, @members, tasks) }
+}
+
+spec fn are_frames(members: [List<Size>], tasks: [Task]) -> Bool {
+  members.size == tasks.size and every host, framed in members {
+    every member in framed { can_host(tasks, host, member) }
+  }
+}
+
+spec fn is_lane(lane: Lane, members: [List<Size>], tasks: [Task]) -> Bool {
+  (every at in lane.outermost { at < tasks.size and tasks[at].about.team == lane.team })
+    and every at, task in tasks {
+      if task.about.team == lane.team { is_listed(at, lane, members) }
+    }
+}
+
+spec fn is_listed(task: Size, lane: Lane, members: [List<Size>]) -> Bool {
+  lane.outermost.has(task) or any framed in members { framed.has(task) }
+}
+
+// A frame is only drawn on the pages that its summary is on, so that has to span its members.
+spec fn can_host(tasks: [Task], host: Int, member: Int) -> Bool {
+  0 <= member < host < tasks.size
+    and tasks[host].about.team == tasks[member].about.team
+    and tasks[host].first_midnight() <= tasks[member].first_midnight()
+    and tasks[member].last_midnight() <= tasks[host].last_midnight()
+}
+
+// Whether the mark truly shows one of the team's tasks.
+pub spec fn belongs(mark: Mark, tasks: [Task], team: Str, scale: Scale) -> Bool {
+  mark.task < tasks.size
+    and tasks[mark.task].about.team == team
+    and mark.shows(tasks[mark.task], scale)
+}
+
 // Lanes are in the order in which the file first has a task of theirs.
 pub fn Outline.new(plan: Plan) -> Outline {
+  claim result.is_of(plan.tasks)
+
   tasks = plan.tasks
   var hosts = List<Size?>.filled(tasks.size, none), depths = List.filled(tasks.size, 0)
   var notes = List.filled(tasks.size, Text())
   for at, summary in reverse tasks {
+    invariant hosts.size == tasks.size and every member, found in hosts {
+      if found is some(host) { can_host(tasks, host, member) }
+    }
+
     for child in summary.children {
+      invariant hosts.size == tasks.size and every member, found in hosts {
+        if found is some(host) { can_host(tasks, host, member) }
+      }
+
       if tasks[child].about.team == summary.about.team {
         depths[child] = depths[at] + 1
         hosts[child] = if depths[at] < max_nested_frames { at } else { hosts[at] }
@@ -30,7 +82,21 @@ pub fn Outline.new(plan: Plan) -> Outline {
   }
 
   var lanes = Map<Text, Lane>(), members = List.filled(tasks.size, List<Size>())
-  for at in List.filled_by(tasks.size, at => Size(at)).sorted_by(at => tasks[at].about.line) {
+  order = List.filled_by(tasks.size, at => Size(at)).sorted_by(at => tasks[at].about.line)
+  prove every at in 0..tasks.size { order.has(at) }
+  for step, at in order {
+    invariant are_frames(members, tasks)
+    invariant every name, found in lanes {
+      found.team == name
+        and every top in found.outermost { top < tasks.size and tasks[top].about.team == name }
+    }
+
+    invariant every done in order[..step] {
+      done < tasks.size
+        and lanes.get(tasks[done].about.team) is some(found)
+        and is_listed(done, found, members)
+    }
+
     team = tasks[at].about.team
     edit lane = lanes.get_or_insert(team, Lane { team })
     lane.tasks.push(at)
@@ -40,21 +106,139 @@ pub fn Outline.new(plan: Plan) -> Outline {
   Outline { lanes: lanes.values(), members, notes }
 }
 
+// Returns all that a lane has in the window, in blocks of at most `max_rows` that are ready to
+// pack.
+pub fn Outline.lane_blocks(
+  self,
+  plan: Plan,
+  lane: Size,
+  scale: Scale,
+  max_rows: Int,
+) -> List<Block> {
+  proved require @is_of(plan.tasks) and lane < @lanes.size
+
+  claim every mark: Mark {
+    if copies_in(result, mark) > 0 { belongs(mark, plan.tasks, @lanes[lane].team, scale) }
+  }
+
+  claim every at, task in plan.tasks {
+    if task.about.team == @lanes[lane].team and task.is_in(scale.window) { has_task(result, at) }
+  }
+
+  blocks = @blocks(plan, @lanes[lane].outermost, scale, max_rows)
+  prove every at, task in plan.tasks {
+    if task.about.team == @lanes[lane].team and task.is_in(scale.window) { has_task(blocks, at) }
+  } by {
+    is_reached(at, @lanes[lane], @members, plan.tasks, scale.window, blocks)
+  }
+
+  blocks
+}
+
+// Whether the blocks have each of the `listed` tasks that's in the window.
+spec fn has_all(blocks: [Block], listed: [Size], tasks: [Task], window: Span) -> Bool {
+  every at in listed {
+    if at < tasks.size and tasks[at].is_in(window) { has_task(blocks, at) }
+  }
+}
+
+// Following a task's frames outward leads to one of its lane's outermost tasks.
+proof fn is_reached(
+  task: Size,
+  lane: Lane,
+  members: [List<Size>],
+  tasks: [Task],
+  window: Span,
+  blocks: [Block],
+) {
+  require are_frames(members, tasks), is_lane(lane, members, tasks)
+  require has_all(blocks, lane.outermost, tasks, window),
+    has_members(blocks, members, tasks, window)
+  require task < tasks.size, tasks[task].about.team == lane.team, tasks[task].is_in(window)
+  decreases tasks.size - task
+
+  claim has_task(blocks, task)
+
+  if members.find_where(framed => framed.has(task)) is some(host) {
+    is_reached(host, lane, members, tasks, window, blocks)
+  }
+}
+
+// Whether each summary in the blocks has its members there too.
+spec fn has_members(blocks: [Block], members: [List<Size>], tasks: [Task], window: Span) -> Bool {
+  every host, framed in members {
+    if has_task(blocks, host) { has_all(blocks, framed, tasks, window) }
+  }
+}
+
 // Returns those of `tasks` that are in the window, with their members, in blocks of at most
 // `max_rows` that are ready to pack. A family that's taller is divided, and each part is headed by
 // the summary.
-pub fn Outline.blocks(self, plan: Plan, tasks: [Size], scale: Scale, max_rows: Int) -> List<Block> {
+fn Outline.blocks(self, plan: Plan, tasks: [Size], scale: Scale, max_rows: Int) -> List<Block> {
+  proved require are_frames(@members, plan.tasks)
+
+  claim has_only(result, tasks, plan.tasks, scale)
+  claim has_all(result, tasks, plan.tasks, scale.window)
+  claim has_members(result, @members, plan.tasks, scale.window)
+
   var blocks = List<Block>()
-  for at in tasks {
+  for step, at in tasks {
+    invariant has_only(blocks, tasks, plan.tasks, scale)
+    invariant has_all(blocks, tasks[..step], plan.tasks, scale.window)
+    invariant has_members(blocks, @members, plan.tasks, scale.window)
+
     mark = marks.mark(at, plan.tasks[at], @notes[at], scale) else continue
-    var waiting = @blocks(plan, @members[at], scale, max_rows - 1)
-    if waiting.is_empty() { blocks.push(Block.of(mark)) }
-    while not waiting.is_empty() {
-      members = packing.fill(edit waiting, max_rows - 1) else panic("a page has a row per frame")
-      blocks.push(packing.family(mark, members))
+    members = @blocks(plan, @members[at], scale, max_rows - 1)
+    spec before = blocks
+    spec inner = members
+    blocks.append(headed_by(mark, members, max_rows))
+    prove every other: Mark {
+      (copies_in(blocks, other) > 0)
+        == (copies_in(before, other) > 0 or copies_in(inner, other) > 0 or other == mark)
+    }
+
+    prove copies_in(blocks, mark) > 0
+    prove every task: Size {
+      has_task(blocks, task) == (has_task(before, task) or has_task(inner, task) or task == at)
     }
   }
 
   packing.sort_for_packing(edit blocks)
   blocks
+}
+
+// Whether each mark in the blocks belongs in the same lane as one of the `listed` tasks.
+spec fn has_only(blocks: [Block], listed: [Size], tasks: [Task], scale: Scale) -> Bool {
+  every mark: Mark {
+    if copies_in(blocks, mark) > 0 {
+      any at in listed {
+        at < tasks.size and belongs(mark, tasks, tasks[at].about.team, scale)
+      }
+    }
+  }
+}
+
+// Returns `head` alone if nothing is waiting, and otherwise above each part of what is.
+fn headed_by(head: Mark, take waiting: List<Block>, max_rows: Int) -> List<Block> {
+  claim every mark: Mark {
+    (copies_in(result, mark) > 0) == (mark == head or copies_in(old waiting, mark) > 0)
+  }
+
+  if waiting.is_empty() { return [Block.of(head)] }
+
+  var parts = List<Block>()
+  while not waiting.is_empty() {
+    invariant parts.size > 0 or waiting.size > 0
+    invariant every mark: Mark {
+      copies_in(parts, mark) + copies_in(waiting, mark)
+        == copies_in(old waiting, mark) + if mark == head { parts.size } else { 0 }
+    }
+
+    invariant copies_in(parts, head) >= parts.size
+
+    members = packing.fill(edit waiting, max_rows - 1) else panic("a page has a row per frame")
+    parts.push(packing.family(head, members))
+  }
+
+  parts
 }

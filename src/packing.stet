@@ -57,6 +57,10 @@ pub spec fn copies_in(blocks: [Block], mark: Mark) -> Int {
   blocks.sum(block => block.copies(mark))
 }
 
+pub spec fn has_task(blocks: [Block], task: Int) -> Bool {
+  any mark: Mark { copies_in(blocks, mark) > 0 and mark.task == task }
+}
+
 pub fn Block.of(take mark: Mark) -> Block {
   claim every other: Mark {
     result.copies(other) == if other == old mark { 1 } else { 0 }

@@ -46,8 +46,8 @@ pub fn lay_out(plan: Plan, paper: Paper, across: Across?) -> Layout {
   for at, window in windows {
     scale = Scale { window, full_days, width: paper.chart_width() }
     pages.push(Page { window: at, scale })
-    for lane, team in outline.lanes {
-      blocks = outline.blocks(plan, team.outermost, scale, paper.rows() - 1)
+    for lane in 0..outline.lanes.size {
+      blocks = outline.lane_blocks(plan, lane, scale, paper.rows() - 1)
       flow(edit pages, lane, blocks, paper.rows())
     }
   }
