@@ -42,7 +42,7 @@ pub fn windows(tasks: [Span], whole: Span, count: Int) -> List<Span> {
   found
 }
 
-spec fn is_best_near(tasks: [Span], chosen: Int, even: Int, leeway: Int) -> Bool {
+pub spec fn is_best_near(tasks: [Span], chosen: Int, even: Int, leeway: Int) -> Bool {
   even - leeway <= chosen <= even + leeway and every other in even - leeway..even + leeway + 1 {
     cuts(tasks, chosen) <= cuts(tasks, other)
   }

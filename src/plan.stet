@@ -113,4 +113,15 @@ pub spec fn Task.is_in(self, window: Span) -> Bool {
 }
 
 // Returns the days that the chart has to show, or none if there are no tasks.
-pub fn Plan.extent(self) -> Span? { hull_of(@tasks.map(task => task.extent())) }
+pub fn Plan.extent(self) -> Span? {
+  claim (result is none) == @tasks.is_empty()
+  claim if result is some(whole) {
+    (every task in @tasks {
+      whole.start <= task.first_midnight() and task.last_midnight() <= whole.end
+    })
+      and (any task in @tasks { task.first_midnight() == whole.start })
+      and (any task in @tasks { task.last_midnight() == whole.end })
+  }
+
+  hull_of(@tasks.map(task => task.extent()))
+}
