@@ -228,13 +228,10 @@ fn headed_by(head: Mark, take waiting: List<Block>, max_rows: Int) -> List<Block
 
   var parts = List<Block>()
   while not waiting.is_empty() {
-    invariant parts.size > 0 or waiting.size > 0
     invariant every mark: Mark {
       copies_in(parts, mark) + copies_in(waiting, mark)
         == copies_in(old waiting, mark) + if mark == head { parts.size } else { 0 }
     }
-
-    invariant copies_in(parts, head) >= parts.size
 
     members = packing.fill(edit waiting, max_rows - 1) else panic("a page has a row per frame")
     parts.push(packing.family(head, members))

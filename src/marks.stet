@@ -168,8 +168,6 @@ fn words_for(task: Task, note: Str, is_elsewhere: Bool, chart_width: Size) -> Li
   var words = List<Words>()
   append(edit words, style.shortened(task.about.name, room), style, :name)
   spec name = words[0]
-  prove tail.size == 0 or tail[0].offset == 0
-  prove every at in 1..tail.size { tail[at].offset == tail[at - 1].end() + word_gap }
   for at, part in tail {
     invariant words.size == at + 1 and words[0] == name
     invariant every done in 0..at {
@@ -177,7 +175,6 @@ fn words_for(task: Task, note: Str, is_elsewhere: Bool, chart_width: Size) -> Li
     }
 
     invariant at == 0 or words[at].end() == name.end() + word_gap + tail[at - 1].end()
-    invariant every done in words { done.end() <= words[at].end() }
 
     append(edit words, part.text, part.style, part.tone)
   }

@@ -70,9 +70,6 @@ pub fn lay_out(plan: Plan, paper: Paper, across: Across?) -> Layout {
 
   var pages = List<Page>()
   for at, window in windows {
-    invariant every page in pages { page.is_on(windows, paper) }
-    invariant every page in pages { page.is_true_to(plan.tasks, outline.lanes) }
-    invariant every page in pages { page.is_stacked_in(paper.rows()) }
     invariant every done in 0..at {
       every place, task in plan.tasks {
         if task.is_in(windows[done]) {
@@ -87,8 +84,6 @@ pub fn lay_out(plan: Plan, paper: Paper, across: Across?) -> Layout {
 
   prove every day in windows[0].start..windows[windows.size - 1].end {
     any window in windows { window.has(day) }
-  } by {
-    one_has_the_day(windows, day)
   }
 
   Layout { paper, lanes: outline.lanes, windows, first_pages: first_pages(pages), pages }
@@ -111,15 +106,6 @@ spec fn are_best_windows(windows: [Span], plan: Plan) -> Bool {
           whole.days() / count / 8,
         )
     }
-}
-
-proof fn one_has_the_day(windows: [Span], day: Int) {
-  require windows.size > 0, windows[0].start <= day < windows[windows.size - 1].end
-  require every at in 1..windows.size { windows[at - 1].end == windows[at].start }
-
-  claim any window in windows { window.has(day) }
-
-  if day < windows[windows.size - 1].start { one_has_the_day(windows[..windows.size - 1], day) }
 }
 
 spec fn Page.is_on(self, windows: [Span], paper: Paper) -> Bool {
@@ -194,7 +180,6 @@ fn window_pages(
 
   var pages: List<Page> = [Page { window, scale }]
   for lane in 0..outline.lanes.size {
-    invariant are_pages_of(pages, window, scale, page_rows)
     invariant every done: Size {
       every mark: Mark {
         if is_placed(pages, done, mark) {

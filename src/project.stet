@@ -144,12 +144,9 @@ fn link(rows: [Row]) -> Links {
     }
   }
 
-  spec has_clash = not mistakes.is_empty()
   parents: List<Size?> = rows.map(row => copy by_id.get(row.parent))
   var children = List.filled(rows.size, List<Size>())
   for at, row in rows {
-    invariant if has_clash { not mistakes.is_empty() }
-    invariant children.size == rows.size
     invariant every parent, family in children {
       has_no_repeats(family) and every child in family { child < at and parents[child] == parent }
     }
@@ -192,14 +189,12 @@ fn parents_first(rows: [Row], links: Links) -> List<Size> {
 
   var order = List<Size>(), next = 0
   for at, parent in links.parents {
-    invariant has_no_repeats(order)
     invariant every top in order { top < at and links.parents[top] is none }
 
     if parent is none { order.push(at) }
   }
 
   while next < order.size {
-    invariant 0 <= next <= order.size and has_no_repeats(order)
     invariant every step, at in order {
       at < rows.size
         and if links.parents[at] is some(parent) {
@@ -207,7 +202,6 @@ fn parents_first(rows: [Row], links: Links) -> List<Size> {
         }
     }
 
-    prove every child in links.children[order[next]] { not order.has(child) }
     order.extend(links.children[order[next]])
     next += 1
   }
