@@ -17,6 +17,7 @@ test "the units suit the length of the window" {
   expect tiers("2027-11-01", "2028-12-31")
     == ("2027|2028", "Nov|Dec|Jan|Feb|Mar|Apr|May|Jun|Jul|Aug|Sep|Oct|Nov|Dec")
   expect tiers("2027-05-01", "2032-03-31").1.starts_with("Q2|Q3|Q4|Q1|")
+  expect tiers("2027-03-01", "2031-09-30").1.starts_with("Q1|Q2|Q3|Q4|")
   expect tiers("0000-01-01", "9999-12-31").0 == "0000|2500|5000|7500"
 }
 

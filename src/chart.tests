@@ -1,3 +1,4 @@
+import ./printed
 import ./project
 
 const tasks = """
@@ -20,6 +21,25 @@ test "a page is the size of its paper, and says what it shows" {
   expect page.contains(">R&amp;D</text>")
   expect page.contains(">18 Jan 2027 – 31 Jan 2027</text>")
   expect page.contains(">Page 2 of 2</text>")
+}
+
+test "a page asks for its own paper" {
+  plan = project.read(tasks).plan
+  (size, name) =
+    each((Paper.a3, "A3 landscape"), (Paper.letter, "11in 8.5in"), (Paper.tabloid, "17in 11in"))
+  page = Chart { title: "", plan, layout: pages.lay_out(plan, size, 1) }.draw(0)
+  expect page.contains("size: {name};")
+}
+
+test "a long title or team leaves room for what's beside it" {
+  long = "W".repeat(200)
+  page = chart_of(tasks.replace("Office", long), across: 3, title: long).draw(1)
+  shapes = page.lines().filter_map(line => printed.read_shape(line))
+  for (first, second) in [("title", "dates"), ("team", "status"), ("status", "signpost")] {
+    expect shapes.first_where(shape => shape.class == first) is some(a)
+      and shapes.first_where(shape => shape.class == second) is some(b)
+      and a.right < b.left
+  }
 }
 
 test "a lane's heading sums up its slippage" {

@@ -29,6 +29,15 @@ test "pages are saved as the options ask" with scenarios {
   })
 }
 
+test "each page is saved under its own number" with scenarios {
+  with_tool(() => {
+    expect run_command("in -o out --across 3").exit_code == 0
+    for number in 1..=3 {
+      expect page(number) is some(text) and text.contains(">Page {number} of 3<")
+    }
+  })
+}
+
 test "a shorter chart leaves none of the old pages, and all other files" with scenarios {
   with_tool(() => {
     expect run_command("in -o out --across 3").exit_code == 0

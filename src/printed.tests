@@ -75,7 +75,7 @@ pub fn read_page(svg: Str) -> Printed {
   page
 }
 
-fn read_shape(line: Str) -> Shape? {
+pub fn read_shape(line: Str) -> Shape? {
   if line.starts_with("<line") {
     return Shape {
       class: "line",

@@ -10,6 +10,13 @@ import ./project
 
 const red = "#f6b8b1"
 
+table ink_of(class: Str) -> Str {
+  "name"  => "#1d2530"  // near black
+  "late"  => "#b3261e"  // red
+  "early" => "#1b6e3c"  // green
+  else    => "#5d6673"  // gray
+}
+
 // Where the days from `start` to `end` belong on a page whose `width` has room for so many `days`.
 data Ruler { start: Int, end: Int, days: Int, width: Int }
 
@@ -50,7 +57,7 @@ fn check_chart(given: [Item], size: Paper, across: Int?) {
     expect sheet.number == "Page {index + 1} of {sheets.size}"
     ruler = Ruler { start: sheet.start, end: sheet.end, days: longest, width: size.width - 5600 }
     check_spacing(sheet, size)
-    check_calendar(sheet.calendar, ruler)
+    check_calendar(sheet, ruler)
     check_headings(sheets, index, items)
     check_frames(sheet, items)
     for task in sheet.tasks {
@@ -154,11 +161,15 @@ const units: List<Unit> =
   [Unit.day, :week] + [1, 3, 12, 60, 240, 300, 1200].map(n => Unit.months(n))
 
 // Each of the two tiers marks out some unit, and the upper one's lines go on down the chart.
-fn check_calendar(shapes: [Shape], ruler: Ruler) {
+fn check_calendar(sheet: Printed, ruler: Ruler) {
+  shapes = sheet.calendar
   uprights = shapes.filter(shape => shape.class == "line" and shape.left == shape.right)
   [upper, lower, chart] = Set.of(uprights.map(line => line.top)).keys().sorted()
     else panic("lines begin at three heights")
   expect lines_from(upper, uprights) == lines_from(chart, uprights) + [ruler.x(ruler.end)]
+
+  lowest = sheet.tasks.map(task => name_of(task).bottom).max() else chart
+  expect uprights.all(line => line.top == upper or line.bottom >= lowest)
 
   for (top, bottom, lines_top) in [(upper, lower, chart), (lower, chart, lower)] {
     texts = shapes.filter(shape => shape.class == "period" and top <= shape.top < bottom)
@@ -224,6 +235,8 @@ fn id_of(task: Drawn) -> Size {
 
 // Nothing of a task touches another task or a heading, and only its arrows go into the margins.
 fn check_spacing(sheet: Printed, size: Paper) {
+  expect sheet.foot < size.height - 2800
+
   var earlier = sheet.headings.map(heading => heading.band)
   for task in sheet.tasks {
     for shape in task.shapes {
@@ -290,8 +303,14 @@ fn check_shapes(task: Drawn, items: [Item], ruler: Ruler) {
   if start < ruler.start < end { arrows.push((-280, 0)) }
   if start < ruler.end < end { arrows.push((ruler.x(end), ruler.x(end) + 280)) }
   expect task.sides("cut") == arrows
-  expect task.sides("end").size
-    == if is_summary and ruler.shows(item.current) { 2 - arrows.size } else { 0 }
+
+  var ends = task.sides("end")
+  if is_summary and task.shape("bar") is some(bar) {
+    if end <= ruler.end { expect ends.pop()?.1 == ruler.x(end) }
+    if ruler.start <= start { expect ends.pop()?.0 == bar.left }
+  }
+
+  expect ends.is_empty()
 
   // All of it is on one row.
   expect task.shapes.all(a => task.shapes.all(b => a.bottom - b.top < 1600))
@@ -301,6 +320,7 @@ fn check_label(task: Drawn, items: [Item], ruler: Ruler) {
   item = items[id_of(task)]
   words = task.shapes.filter(shape => not shape.text.is_empty())
   for at in 1..words.size { expect words[at - 1].right < words[at].left }
+  expect words.all(shape => shape.fill == ink_of(shape.class))
 
   // A name is only cut short when the label fills the page.
   if words[0].text != item.name {

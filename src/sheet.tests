@@ -57,3 +57,5 @@ test "a file that isn't a table of tasks is refused" {
   expect mistakes_in(concat(["name,start,end\nCaf", [0xe9], ",,\n"]))
     == ["2: this isn't UTF-8 text, so save the file as CSV UTF-8"]
 }
+
+test "a control character becomes a space" { expect tidy("Dig\u{1}\u{7f}deep") == "Dig deep" }
