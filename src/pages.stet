@@ -1,12 +1,14 @@
 // Lays a plan out on pages. Time is divided into windows, and each window's lanes flow down as many
 // pages as they need.
+part proofs/pages
+
 import ./breaks
 import ./lanes { Lane, Outline, belongs }
 import ./marks { Mark, Scale }
 import ./packing { Block, copies_in }
 import ./paper { Paper }
 import ./plan { Plan, Task }
-import ./span { Midnight, Span }
+import ./span { Span }
 
 // Unless the user chooses, days get this width, but a window isn't spent on fewer tasks than this.
 const usual_day_width = 350
@@ -134,20 +136,6 @@ spec fn Page.is_stacked_in(self, rows: Int) -> Bool {
 
 // The row after its heading and its block.
 spec fn Band.end(self) -> Int { @first_row + 1 + @block.rows() }
-
-spec fn Page.has_mark(self, lane: Int, mark: Mark) -> Bool {
-  any band in @bands { band.lane == lane and band.block.copies(mark) > 0 }
-}
-
-spec fn is_placed(pages: [Page], lane: Int, mark: Mark) -> Bool {
-  any page in pages { page.has_mark(lane, mark) }
-}
-
-spec fn are_pages_of(pages: [Page], window: Size, scale: Scale, rows: Int) -> Bool {
-  pages.size > 0 and every page in pages {
-    page.window == window and page.scale == scale and page.is_stacked_in(rows)
-  }
-}
 
 fn choose_windows(plan: Plan, paper: Paper, across: Across?) -> List<Span> {
   claim fails == (across is some(asked) and plan.extent() is some(all) and asked > all.days())
