@@ -5,6 +5,7 @@
 - **What if the file gives a summary dates that its subtasks contradict?** The subtasks win, as SPEC.md says, and a warning names the line.
 - **Is a task cut when a break passes only through its shadow?** It counts as cut, because a shadow with no name tells the reader nothing.
 - **Should pages line up when they're taped side by side?** They don't. Each page is packed by itself, to be read as a handout.
+- **Is a page still the command's once someone has copied or edited it?** It is if it's named `page-N.svg` and still begins with the command's own tag, so the next run removes it. Rename it to keep it.
 
 ## Rules that must always hold
 1. Two tasks share a row only if neither their bars nor their labels touch.
@@ -21,7 +22,7 @@
 - Cells may be separated by commas, semicolons, tabs or bars. Empty rows are skipped.
 - Line breaks and runs of spaces in a cell become one space.
 - Teams that differ only in case are one team, spelled as it first appears. Ids have to match exactly.
-- A task with no team of its own or above it goes in "No team". Such a summary goes with its children if they share a team, and otherwise in "Across teams".
+- A task with no team of its own or above it goes in "No team". Such a summary goes with its children if they share a team, and otherwise in "Across teams". If the file has a team of either name, it's the same lane.
 - A summary's planned dates are rolled up from the children that have them. Its own are used only if none does.
 - A file with a mistake, or with no tasks, draws nothing and leaves the folder alone.
 

@@ -37,23 +37,49 @@ It's CSV in UTF-8, with its columns in any order. Only `name`, `start` and `end`
 NOTES.md has the smaller rules.
 
 ## What's proved
-- **Rows.** Two tasks that are packed on one row never touch, counting their bars, their shadows
-  and the room kept for their labels. Packing keeps the number of tasks, and stays within the rows
-  that it's given.
-- **Summaries.** A summary's current dates run exactly from its earliest child's start to its
-  latest child's end. Finding the children in the file, and rolling up planned dates, are only tested.
-- **Breaks.** The pages' stretches of time follow one another, with no day missed or repeated. Each
-  break is within an eighth of a page of an even split, and no other such day cuts fewer tasks.
-- **Cut tasks.** Asked to place a task in a stretch of time that holds any day of its bar or its
-  shadow, the layout never declines. That its name then reaches both pages is only tested.
-- **Files.** A file is only removed after it has passed the check for this command's own pages, and
-  pages are only saved by a call that refuses to overwrite. The check itself is only tested.
+The proofs run from the file's rows to the layout, which gives each task its pages, its row and its
+place across them. Reading the CSV before that, and writing the SVG after it, are only tested. The
+proofs are about runs that finish, and don't rule out a crash.
+
+- **The file.** Each row becomes one task, with the row's name, and with its dates unless it's a
+  summary. A task's children are just the rows that name it as their parent. Choosing its team, and
+  that a sound file is accepted, are only tested. (`project.from_sheet`)
+- **Summaries.** A summary runs exactly from its earliest child's start to its latest child's end.
+  Its planned dates do the same, over the children that have any. (`plan.Plan`)
+- **Rows.** Two tasks on one row never touch, counting their bars, their shadows and the measured
+  width of their labels. Packing loses, repeats and changes no task. No two lanes share a row, and
+  none goes past a page's last row. Measuring text, and that those rows fit on the paper, are only
+  tested. (`packing.Block`, `packing.fill`, `pages.lay_out`)
+- **No task is left off, and a cut task is named on both pages.** For each day of a task's bar or
+  shadow, some page with that day has the task. Wherever a task is, it's in its team's lane, and its
+  label begins with its whole name, unless that would make the label wider than the chart. Then the
+  name ends with an ellipsis. How much of it is kept, and that only a summary is ever repeated in
+  one stretch of time, are only tested. (`pages.lay_out`)
+- **Dates and slip.** Every bar and shadow is placed at its own dates on its page's scale, and the
+  slip in a label is the true number of days. A task's late days are just those after its planned
+  end. Painting them red, and that the calendar agrees with the scale, are only tested.
+  (`pages.lay_out`, `plan.Task.overrun`)
+- **Breaks.** The stretches of time cover the project, with no day missed or repeated. Each break is
+  within an eighth of a page of an even split, and no other such day cuts fewer of the project's
+  tasks, counting summaries and shadows. The number of stretches, and how a tie is settled, are only
+  tested. (`pages.lay_out`)
+- **Files.** A file is only removed after it has been read, and began with the tag that names this
+  command as its maker. Pages are only saved by a call that refuses to overwrite. Another program
+  could still replace a page in the instant between that read and the removal. (`output.save`)
 
 ## What's only tested
-Random projects are drawn, and their SVG is read back and compared with a model: every task is
-named in its team's lane on each side of a break, at the right dates and with the right slip, and
-nothing of it touches another task or leaves the page. Simulated crashes, full disks and simultaneous
-runs never leave old and new pages mixed. Reading the file and the calendar axis have example tests.
+Random projects are drawn, with shuffled rows, blank and respelled teams, and with and without
+`--across`. Their SVG is read back and compared with a model that shares no code with the program
+(src/rules.tests):
+- each task's lane, name, bar, shadow, red part, arrows, slip, and "in" and "now starts" notes
+- that nothing of a task touches another task or leaves the page
+- the frames around each task, and the summary at the head of each
+- the calendar's lines and names, and where the breaks fall
+- the lanes' order, counts and pointers to other pages
+
+Simulated crashes, full disks and simultaneous runs never leave old and new pages mixed. Someone
+else's picture, link or folder that's named like a page stops the run, and is kept. Reading the CSV
+has example tests, and a script charts 20,000 tasks.
 
 Text is measured by Helvetica's widths, and by estimates for other scripts. Each label tells the
 viewer to fit that width, as browsers do. A viewer that ignores SVG's `textLength` and has no
