@@ -68,6 +68,18 @@ test "someone else's page stops the run before anything changes" with scenarios 
   })
 }
 
+test "a page that was copied to keep it isn't lost" with scenarios {
+  with_tool(() => {
+    expect run_command("in -o out").exit_code == 0
+    kept = page(1) else panic("a page was saved")
+    write_file("out/page-20270106.svg", kept)
+    run = run_command("in -o out --title New")
+    expect read_file("out/page-20270106.svg") == kept
+    expect run
+      == refusal(2, "page-20270106.svg wasn't made by this command, so move it or change --out")
+  })
+}
+
 test "a page that someone else saves during a run is never lost" with scenarios {
   with_tool(() => {
     expect run_command("in -o out").exit_code == 0
