@@ -80,6 +80,25 @@ test "a page that was copied to keep it isn't lost" with scenarios {
   })
 }
 
+test "a page is only the command's under the name that the command gave it" with scenarios {
+  source = each(1..=3)
+  name = "page-{each(0, 1, 2, 3, 4, 10, 2026).zero_pad(each(1..=3))}.svg"
+  with_tool(() => {
+    expect run_command("in -o out --across 3").exit_code == 0
+    contents = page(source) else panic("three pages were saved")
+    write_file("out/{name}", contents)
+    saved = [page(1), page(2), page(3)]
+
+    run = run_command("in -o out --title New")
+    if name == "page-0{source}.svg" {
+      expect run.exit_code == 0
+    } else {
+      expect run == refusal(2, "{name} wasn't made by this command, so move it or change --out")
+      expect read_file("out/{name}") == contents and [page(1), page(2), page(3)] == saved
+    }
+  })
+}
+
 test "a page that someone else saves during a run is never lost" with scenarios {
   with_tool(() => {
     expect run_command("in -o out").exit_code == 0

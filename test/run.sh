@@ -10,6 +10,13 @@ printf 'name,start,end\nDig,2027-01-04,2027-02-26\n' > tasks.csv
 "$PROGRAM" tasks.csv --out pages > /dev/null
 [ "$(ls -A pages)" = page-01.svg ]
 
+# It knows its own pages however many digits they have, and whatever their text says.
+printf 'name,start,end\nPage 7 of 9,2027-01-04,2027-12-31\n' > year.csv
+for across in 9 10 99 100 1; do
+  "$PROGRAM" year.csv --out year --across $across --title '<text class="number">Page 7 of 9<' > /dev/null
+  [ "$(ls -A year | wc -l)" -eq $across ]
+done
+
 # The command only makes plain files, so anything else with a page's name stops the run and is kept.
 cp pages/page-01.svg pages/kept.svg
 for make in "ln -s kept.svg" mkdir mkfifo; do
