@@ -5,7 +5,7 @@
 - **What if the file gives a summary dates that its subtasks contradict?** The subtasks win, as SPEC.md says, and a warning names the line.
 - **Is a task cut when a break passes only through its shadow?** It counts as cut, because a shadow with no name tells the reader nothing.
 - **Should pages line up when they're taped side by side?** They don't. Each page is packed by itself, to be read as a handout.
-- **Is a page still the command's once someone has copied or edited it?** It is if it's named `page-N.svg` and still begins with the command's own tag, so the next run removes it. Rename it to keep it.
+- **Is a page still the command's once someone has edited it?** It is if it still has its name, its page number and the command's own tag, so the next run removes it. So is a page from another folder that has all three. Rename it to keep it.
 
 ## Rules that must always hold
 1. Two tasks share a row only if neither their bars nor their labels touch.
@@ -42,5 +42,5 @@
 - All pages have the same scale, so a shorter stretch leaves room at the right.
 - Pages run through all the lanes for one stretch, and then the next. A lane with nothing in a stretch is left out of it, and a stretch with no tasks gets a page that says so.
 - A lane or a summary's frame is only split down the pages if it's taller than one. Its heading or its summary is then repeated.
-- If the folder has a `page-N.svg` that this command didn't make, the run is refused. A link or a folder of that name is never its own.
+- If the folder has a `page-N.svg` that this command didn't make, the run is refused. A link or a folder of that name is never its own, and nor is a page that was copied or renamed to another number.
 - A run that's interrupted may leave only some of its pages, or some of the old ones, but never both.

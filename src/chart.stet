@@ -196,4 +196,13 @@ fn Chart.footer(self, index: Size) -> Html {
   ])
 }
 
+// Reads a saved page's footer, and returns the page's index and how many pages its run had.
+pub fn read_footer(page: [u8]) -> (Size, Size)? {
+  element = try page.cut_bytes(`<text class="number"`).1
+  text = (try element.cut('>').1).cut('<').0
+  ["Page", number, "of", count] = (try text.utf8()).words().list() else return none
+  index = try (try number.to_int()).checked_sub(1)
+  (try Size.of(index), try Size.of(try count.to_int()))
+}
+
 fn row_top(row: Int) -> Int { chart_top + row * row_height }

@@ -58,6 +58,7 @@ test "someone else's page stops the run before anything changes" with scenarios 
     `<svg xmlns="http://www.w3.org/2000/svg" width="10" height="10"></svg>`,
     `<svg xmlns="http://www.w3.org/2000/svg" class="schedule-bars-cover"></svg>`,
     `<svg><svg xmlns="http://www.w3.org/2000/svg" class="schedule-bars"></svg></svg>`,
+    `<svg xmlns="http://www.w3.org/2000/svg"><text class="number">Page 2 of 2</text></svg>`,
   )
   with_tool(() => {
     expect run_command("in -o out").exit_code == 0

@@ -9,7 +9,7 @@ pub data NotOurs { name: Text }
 // The old pages all go before a new one is saved, so an interrupted run never leaves a mixture.
 pub fn save(folder: Path, drawing: Chart) {
   // Only this command's own pages are removed, and no file is written over.
-  claim before io.remove(removed, _) { is_our_page(removed) returned true }
+  claim before io.remove(removed, _) { is_our_page(removed, _) returned true }
   claim never uses files except [files.read, io.make_folders, io.lock, io.remove, io.save_new]
 
   io.make_folders(folder)
@@ -18,12 +18,12 @@ pub fn save(folder: Path, drawing: Chart) {
   // Everything is checked first, so that a refusal leaves the folder as it was.
   old_pages = io.list_names(folder).filter(name => is_page_name(name))
   for name in old_pages {
-    if not is_our_page("{folder}/{name}") { fail NotOurs { name } }
+    if not is_our_page("{folder}/{name}", name) { fail NotOurs { name } }
   }
 
   for name in old_pages {
     page: Path = "{folder}/{name}"
-    if not is_our_page(page) { fail NotOurs { name } }
+    if not is_our_page(page, name) { fail NotOurs { name } }
     io.remove(page)
   }
 
@@ -42,7 +42,7 @@ fn is_page_name(name: Str) -> Bool {
   name.strip_prefix("page-")?.strip_suffix(".svg") is some(number) and number.to_u64() is not none
 }
 
-fn is_our_page(file: Path) -> Bool {
+fn is_our_page(file: Path, name: Str) -> Bool {
   // A file only passes if it was read, and is an SVG picture that names this command as its maker.
   // The tag is spelled out so that a change to `chart.signature` can't loosen this.
   claim if succeeds and result {
@@ -53,8 +53,13 @@ fn is_our_page(file: Path) -> Bool {
   }
 
   // A link to one of our pages reads like one, but somebody else made it.
-  file_details.metadata(file, follow: false)?.kind == :file
-    and io.read(file).starts_with(chart.signature)
+  if file_details.metadata(file, follow: false)?.kind != :file { return false }
+
+  // So does a copy, under any name but the one that goes with its page number.
+  page = io.read(file)
+  page.starts_with(chart.signature)
+    and chart.read_footer(page) is some((index, count))
+    and page_name(index, count) == name
 }
 
 test "pages are named in order" {
