@@ -33,6 +33,17 @@ test "a spreadsheet's export is read as it comes" {
   expect sheet.warnings == [Remark { line: 1, message: "the column \"owner\" isn't used" }]
 }
 
+test "an empty row is skipped, wherever it is and however many cells it has" {
+  (above, below) = each((",,\n", ""), ("", "  \n"), ("", ",\n"))
+  expect mistakes_in("{above}name,start,end\nDig,,\n{below}").is_empty()
+}
+
+test "columns that aren't used don't stop a file from being read" {
+  expect mistakes_in(
+    each("name,start,end,Label,Label\nDig,,,,", "name,start,end,a|b|c|d|e\nDig,,,||||")
+  ).is_empty()
+}
+
 test "every bad row is reported, by its line" {
   expect mistakes_in("""
     name,start,end,planned_start,planned_end
