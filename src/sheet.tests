@@ -1,3 +1,5 @@
+import random
+
 fn mistakes_in(bytes: [u8]) -> List<Text> {
   _ = read(bytes) catch e {
     return e.remarks.map(remark => "{remark.line}: {remark.message}")
@@ -42,6 +44,72 @@ test "columns that aren't used don't stop a file from being read" {
   expect mistakes_in(
     each("name,start,end,Label,Label\nDig,,,,", "name,start,end,a|b|c|d|e\nDig,,,||||")
   ).is_empty()
+}
+
+// Headings, and two rows of cells that are full of other separators.
+const used_columns: List<List<Text>> = [
+  ["id", "1", "2"],
+  ["Name", "Dig, level; roll", "a|b|c"],
+  ["team", "Site", ""],
+  ["parent", "", "1"],
+  ["START", "", "1970-01-03"],
+  ["end", "", "1970-01-05"],
+  ["Planned Start", "1970-01-01", ""],
+  ["planned_end", "1970-01-02", ""],
+]
+
+const unused_headings: List<Text> = ["", "label", "a,name", "a;b;c;d;e;f;g;h", "a|b|c|d|e|f|g|h"]
+
+test "the tasks are the same however the sheet is laid out" (seed: u64) {
+  var rng = random.new(seed), columns = copy used_columns
+  for _ in 0..rng.below(5) {
+    columns.push(List.filled(3, unused_headings[rng.below(unused_headings.size)]))
+  }
+
+  rng.shuffle(edit columns)
+  separator = [",", ";", "\t", "|"][rng.below(4)]
+  var lines = List<Text>(), numbers = List<Int>()
+  for at in 0..3 {
+    lines.extend(empty_rows(edit rng, separator))
+    cells = columns.map(column => quoted(column[at], separator))
+    lines.push(cells.join(separator))
+    numbers.push(lines.size)
+  }
+
+  sheet = read((lines + empty_rows(edit rng, separator)).join(["\n", "\r\n"][rng.below(2)]))
+  expect sheet.rows == [
+    Row {
+      line: numbers[1],
+      id: "1",
+      name: "Dig, level; roll",
+      team: "Site",
+      planned: Span { start: 0, end: 2 },
+    },
+    Row {
+      line: numbers[2],
+      id: "2",
+      name: "a|b|c",
+      parent: "1",
+      current: Span { start: 2, end: 5 },
+    },
+  ]
+
+  unused = columns.map(column => column[0]).filter(heading => unused_headings[1..].has(heading))
+  expect sheet.warnings == unused.map(heading => Remark {
+    line: numbers[0],
+    message: "the column \"{heading}\" isn't used",
+  })
+}
+
+fn empty_rows(edit rng: random.Rng, separator: Str) -> List<Text> {
+  List.filled_by([0, 0, 1, 25][rng.below(4)], _ => {
+    blank: Text = ["", "", "  ", "\u{a0}", "\u{200b}"][rng.below(5)]
+    List.filled(1 + rng.below(12), blank).join(separator)
+  })
+}
+
+fn quoted(cell: Str, separator: Str) -> Text {
+  if cell.contains(separator) { "\"{cell}\"" } else { cell }
 }
 
 test "every bad row is reported, by its line" {
