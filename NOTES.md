@@ -18,8 +18,8 @@
 
 ## Other rules
 ### The file
-- Headings may be in any case, with spaces for underscores. An unknown column gets a warning.
-- Cells may be separated by commas, semicolons, tabs or bars. Empty rows are skipped.
+- Headings may be in any case, with spaces for underscores. An unknown column gets a warning, and only a known one is a mistake if it's repeated.
+- Cells may be separated by commas, semicolons, tabs or bars. Empty rows are skipped, even above the headings. Every other row needs a cell for each heading.
 - Line breaks and runs of spaces in a cell become one space.
 - Teams that differ only in case are one team, spelled as it first appears. Ids have to match exactly.
 - A task with no team of its own or above it goes in "No team". Such a summary goes with its children if they share a team, and otherwise in "Across teams". If the file has a team of either name, it's the same lane.

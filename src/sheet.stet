@@ -34,6 +34,14 @@ table Column    | is_required: Bool {
   planned_end   | false
 }
 
+// What the columns are called, in lower case and with underscores for spaces.
+data Headings { line: Int, names: List<Text> }
+
+// One row of the file, under its headings.
+data Cells { line: Int, headings: [Text], texts: [Text] }
+
+const separators: List<csv.Separator> = [',', ';', '\t', '|']
+
 // Fails with the first mistake of every row that has one, so that they can all be mended at once.
 pub fn read(bytes: [u8]) -> Sheet {
   text = bytes.utf8() else fail not_utf8(bytes)
@@ -51,14 +59,18 @@ fn not_utf8(bytes: [u8]) -> Mistakes {
 }
 
 fn read_text(text: Str) -> Sheet {
-  var reader = csv.named_reader(text, csv.guess_separator(text))
-  reader.rename_columns(heading => tidy(heading).lower_ascii().replace(" ", "_"))
-  warnings = check_headings(reader.names, reader.line)
+  var reader = csv.reader(text, separator_of(text))
+  headings = read_headings(edit reader)
+  warnings = check_headings(headings)
 
   var rows = List<Row>(), mistakes = List<Remark>()
-  while reader.next() {
-    if reader.row.all(cell => cell.is_blank()) { continue }
-    row = read_row(reader) catch Mistakes(found) {
+  while next_filled_row(edit reader) {
+    if reader.row.size != headings.names.size {
+      fail mistake(reader.line, "{csv.ErrorKind.wrong_cell_count.message()}")
+    }
+
+    cells = Cells { line: reader.line, headings: headings.names, texts: reader.row }
+    row = read_row(cells) catch Mistakes(found) {
       mistakes.extend(found.remarks)
       continue
     }
@@ -70,56 +82,96 @@ fn read_text(text: Str) -> Sheet {
   Sheet { rows, warnings }
 }
 
+// The right separator is the one that gives the required headings. If none does, the guess only
+// decides which mistake is reported.
+fn separator_of(text: Str) -> csv.Separator {
+  for separator in separators {
+    var reader = csv.reader(text, separator)
+    headings = read_headings(edit reader) catch csv.ParseError(_) { continue }
+    if headings.missing_column() is none { return separator }
+  }
+
+  csv.guess_separator(text)
+}
+
+fn next_filled_row(edit reader: csv.Reader) -> Bool {
+  while reader.next() {
+    if reader.row.any(cell => not tidy(cell).is_empty()) { return true }
+  }
+
+  false
+}
+
+fn read_headings(edit reader: csv.Reader) -> Headings {
+  if not next_filled_row(edit reader) { return Headings { line: 1, names: [] } }
+  names = reader.row.map(heading => tidy(heading).lower_ascii().replace(" ", "_"))
+  Headings { line: reader.line, names }
+}
+
+fn Headings.missing_column(self) -> Column? {
+  Column.all.first_where(
+    column => column.is_required and not @names.any(name => name == column.name)
+  )
+}
+
 // Warns of each unknown column, since a misspelled `planned_end` would otherwise hide every slip.
-fn check_headings(headings: [Text], line: Int) -> List<Remark> {
+fn check_headings(headings: Headings) -> List<Remark> {
+  line = headings.line
+  if headings.missing_column() is some(column) {
+    fail mistake(line, "there's no column called {column.name}")
+  }
+
   for column in Column.all {
-    if column.is_required and not headings.any(heading => heading == column.name) {
-      fail mistake(line, "there's no column called {column.name}")
+    if headings.names.count(name => name == column.name) > 1 {
+      fail mistake(line, "more than one column is called {column.name}")
     }
   }
 
-  headings
-    .filter(heading => not heading.is_empty() and Column.from_name(heading) is none)
-    .map(heading => Remark { line, message: "the column \"{heading}\" isn't used" })
+  headings.names
+    .filter(name => not name.is_empty() and Column.from_name(name) is none)
+    .map(name => Remark { line, message: "the column \"{name}\" isn't used" })
 }
 
-fn read_row(reader: csv.Reader) -> Row {
-  name = cell(reader, :name)
-  if name.is_empty() { fail mistake(reader.line, "the task has no name") }
+fn read_row(cells: Cells) -> Row {
+  name = cells.get(:name)
+  if name.is_empty() { fail mistake(cells.line, "the task has no name") }
 
   Row {
-    line: reader.line,
-    id: cell(reader, :id),
+    line: cells.line,
+    id: cells.get(:id),
     name,
-    team: cell(reader, :team),
-    parent: cell(reader, :parent),
-    current: read_span(reader, :start, :end),
-    planned: read_span(reader, :planned_start, :planned_end),
+    team: cells.get(:team),
+    parent: cells.get(:parent),
+    current: read_span(cells, :start, :end),
+    planned: read_span(cells, :planned_start, :planned_end),
   }
 }
 
-fn read_span(reader: csv.Reader, from: Column, to: Column) -> Span? {
-  match (read_date(reader, from), read_date(reader, to)) {
+fn read_span(cells: Cells, from: Column, to: Column) -> Span? {
+  match (read_date(cells, from), read_date(cells, to)) {
     (none, none) => none
     (some(first), some(last)) => {
       span = Span.of_dates(first, last)
-        else fail mistake(reader.line, "{to.name} {last} is before {from.name} {first}")
+        else fail mistake(cells.line, "{to.name} {last} is before {from.name} {first}")
       span
     }
-    else => fail mistake(reader.line, "give both {from.name} and {to.name}, or neither")
+    else => fail mistake(cells.line, "give both {from.name} and {to.name}, or neither")
   }
 }
 
-fn read_date(reader: csv.Reader, column: Column) -> time.Date? {
-  text = cell(reader, column)
+fn read_date(cells: Cells, column: Column) -> time.Date? {
+  text = cells.get(column)
   if text.is_empty() { return none }
   date = time.Date.parse(text)
-    else fail mistake(reader.line, "{column.name} \"{text}\" isn't a date such as 2027-03-31")
+    else fail mistake(cells.line, "{column.name} \"{text}\" isn't a date such as 2027-03-31")
   date
 }
 
 // A column that's left out reads as empty.
-fn cell(reader: csv.Reader, column: Column) -> Text { tidy(reader.get(column.name) else "") }
+fn Cells.get(self, column: Column) -> Text {
+  at = @headings.find_where(name => name == column.name) else return ""
+  tidy(@texts[at])
+}
 
 // Puts text on one line, with single spaces between its words. Invisible text becomes empty.
 pub fn tidy(text: Str) -> Text {

@@ -132,6 +132,10 @@ test "every bad row is reported, by its line" {
 test "a file that isn't a table of tasks is refused" {
   expect mistakes_in("") == ["1: there's no column called name"]
   expect mistakes_in("name,start\n") == ["1: there's no column called end"]
+  expect mistakes_in("\"name\";\"start\"\nA;B\n") == ["1: there's no column called end"]
+  expect mistakes_in("name,start,end,End\n") == ["1: more than one column is called end"]
+  expect mistakes_in("name,start,end\nDig, deep,,\n")
+    == ["2: a row has a different number of cells than the header"]
   expect mistakes_in("name,start,end\n\"A,,\n") == ["2: a quote isn't closed"]
   expect mistakes_in(concat(["name,start,end\nCaf", [0xe9], ",,\n"]))
     == ["2: this isn't UTF-8 text, so save the file as CSV UTF-8"]
