@@ -129,6 +129,14 @@ test "every bad row is reported, by its line" {
     ]
 }
 
+test "a stray comma doesn't hide the other rows' mistakes" {
+  expect mistakes_in("name,start,end\nA,soon,\nDig, deep,,\n,2027-01-04,2027-01-04\n") == [
+    "2: start \"soon\" isn't a date such as 2027-03-31",
+    "3: a row has a different number of cells than the header",
+    "4: the task has no name",
+  ]
+}
+
 test "a file that isn't a table of tasks is refused" {
   expect mistakes_in("") == ["1: there's no column called name"]
   expect mistakes_in("name,start\n") == ["1: there's no column called end"]
