@@ -137,6 +137,29 @@ test "a stray comma doesn't hide the other rows' mistakes" {
   ]
 }
 
+// After a stray quote, there's no telling where the next row begins.
+table Line    | text: Str                   | is_mistake: Bool | ends_reading: Bool {
+  sound       | "A,2027-01-04,2027-01-08"   | false            | false
+  empty       | " ,"                        | false            | false
+  nameless    | ",2027-01-04,2027-01-08"    | true             | false
+  bad_date    | "A,soon,2027-01-08"         | true             | false
+  backward    | "A,2027-01-08,2027-01-04"   | true             | false
+  short       | "A"                         | true             | false
+  long        | "A,2027-01-04,2027-01-08,x" | true             | false
+  stray_quote | "6\" pipe,,"                | true             | true
+}
+
+test "every bad line is listed, as far as the file can be read" (lines: List<Line>) {
+  var expected = List<Text>()
+  for at, line in lines {
+    if line.is_mistake { expected.push("{at + 2}") }
+    if line.ends_reading { break }
+  }
+
+  found = mistakes_in("name,start,end\n" + lines.map(line => line.text).join("\n"))
+  expect found.map(message => Text(message.cut(':').0)) == expected
+}
+
 test "a file that isn't a table of tasks is refused" {
   expect mistakes_in("") == ["1: there's no column called name"]
   expect mistakes_in("name,start\n") == ["1: there's no column called end"]
