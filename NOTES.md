@@ -24,6 +24,7 @@
 - Teams that differ only in case are one team, spelled as it first appears. Ids have to match exactly.
 - A task with no team of its own or above it goes in "No team". Such a summary goes with its children if they share a team, and otherwise in "Across teams". If the file has a team of either name, it's the same lane.
 - A summary's planned dates are rolled up from the children that have them. Its own are used only if none does.
+- Each bad row is listed with its first mistake, but nothing is read after a misplaced quote. Ids, parents and missing dates are checked once the rows are sound.
 - A file with a mistake, or with no tasks, draws nothing and leaves the folder alone.
 
 ### The chart

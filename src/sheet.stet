@@ -45,12 +45,14 @@ const separators: List<csv.Separator> = [',', ';', '\t', '|']
 // Fails with the first mistake of every row that has one, so that they can all be mended at once.
 pub fn read(bytes: [u8]) -> Sheet {
   text = bytes.utf8() else fail not_utf8(bytes)
-  read_text(text) catch csv.ParseError(e) { fail mistake(e.line, "{e.kind.message()}") }
+  read_text(text) catch csv.ParseError(e) { fail Mistakes { remarks: [not_csv(e)] } }
 }
 
 pub fn mistake(line: Int, message: Str) -> Mistakes {
   Mistakes { remarks: [Remark { line, message }] }
 }
+
+fn not_csv(e: csv.ParseError) -> Remark { Remark { line: e.line, message: "{e.kind.message()}" } }
 
 fn not_utf8(bytes: [u8]) -> Mistakes {
   lines = bytes.split('\n').list()
@@ -64,11 +66,14 @@ fn read_text(text: Str) -> Sheet {
   warnings = check_headings(headings)
 
   var rows = List<Row>(), mistakes = List<Remark>()
-  while next_filled_row(edit reader) {
-    if reader.row.size != headings.names.size {
-      fail mistake(reader.line, "{csv.ErrorKind.wrong_cell_count.message()}")
+  loop {
+    has_row = next_filled_row(edit reader) catch e {
+      // There's no telling where the next row begins.
+      mistakes.push(not_csv(e))
+      break
     }
 
+    if not has_row { break }
     cells = Cells { line: reader.line, headings: headings.names, texts: reader.row }
     row = read_row(cells) catch Mistakes(found) {
       mistakes.extend(found.remarks)
@@ -133,6 +138,10 @@ fn check_headings(headings: Headings) -> List<Remark> {
 }
 
 fn read_row(cells: Cells) -> Row {
+  if cells.texts.size != cells.headings.size {
+    fail mistake(cells.line, "a row has a different number of cells than the header")
+  }
+
   name = cells.get(:name)
   if name.is_empty() { fail mistake(cells.line, "the task has no name") }
 
