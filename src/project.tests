@@ -44,6 +44,10 @@ test "a team that's chosen for a task is spelled as the file spells it" {
     == ["ACROSS TEAMS", "ACROSS TEAMS", "Site"]
 }
 
+test "an invisible character doesn't split a team" {
+  expect teams_in(["1,A,Site,,{days}", "2,B,Site\u{200b},,{days}"]) == ["Site", "Site"]
+}
+
 test "broken links are reported" {
   expect mistakes_in([]) == ["1: there are no tasks under the headings"]
   expect mistakes_in([",A,,,{days}", ",B,,,{days}"]).is_empty()
