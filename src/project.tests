@@ -48,6 +48,24 @@ test "an invisible character doesn't split a team" {
   expect teams_in(["1,A,Site,,{days}", "2,B,Site\u{200b},,{days}"]) == ["Site", "Site"]
 }
 
+test "an invisible character changes no heading, team or date, wherever it is" {
+  template = "name,team,start,end\nA,Site,{days}\nB,Site,{days}"
+  hidden = each("\u{ad}", "\u{200b}", "\u{200d}", "\u{200e}", "\u{202c}", "\u{2060}", "\u{feff}")
+  at = each(0..=template.size)
+  found = read(template[..at] + hidden + template[at..])
+  [a, b] = found.plan.tasks else panic("there are two rows")
+  expect found.warnings.is_empty()
+  expect a.about.team == b.about.team and a.about.team.replace(hidden, "") == "Site"
+  expect a.current == b.current and dates(a.current) == "2027-01-04 to 2027-01-08"
+}
+
+test "teams that look different stay apart" {
+  england = "🏴\u{e0067}\u{e0062}\u{e0065}\u{e006e}\u{e0067}\u{e007f}"
+  wales = "🏴\u{e0067}\u{e0062}\u{e0077}\u{e006c}\u{e0073}\u{e007f}"
+  (a, b) = each(("A B", "AB"), ("Resume", "Résumé"), (england, wales))
+  expect teams_in(["1,A,{a},,{days}", "2,B,{b},,{days}"]) == [a, b]
+}
+
 test "broken links are reported" {
   expect mistakes_in([]) == ["1: there are no tasks under the headings"]
   expect mistakes_in([",A,,,{days}", ",B,,,{days}"]).is_empty()
