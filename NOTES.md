@@ -22,6 +22,7 @@
 - Cells may be separated by commas, semicolons, tabs or bars. Empty rows are skipped, even above the headings. Every other row needs a cell for each heading.
 - Line breaks and runs of spaces in a cell become one space.
 - Teams that differ only in case are one team, spelled as it first appears. Ids have to match exactly.
+- Invisible characters, such as a zero-width space, make no difference to a heading, a date or a team.
 - A task with no team of its own or above it goes in "No team". Such a summary goes with its children if they share a team, and otherwise in "Across teams". If the file has a team of either name, it's the same lane.
 - A summary's planned dates are rolled up from the children that have them. Its own are used only if none does.
 - Each bad row is listed with its first mistake, but nothing is read after a misplaced quote. Ids, parents and missing dates are checked once the rows are sound.

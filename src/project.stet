@@ -227,16 +227,18 @@ fn circle_above(start: Size, links: Links) -> Size {
   at
 }
 
-// How the file first spelled each team, by a key that ignores case.
+// How the file first spelled each team, by a key that ignores case and invisible characters.
 data Spellings { by_key: Map<Text, Text> }
 
 fn Spellings.new(rows: [Row]) -> Spellings {
   var by_key = Map<Text, Text>()
-  for row in reverse rows { by_key[unicode.name_key(row.team)] = row.team }
+  for row in reverse rows { by_key[team_key(row.team)] = row.team }
   Spellings { by_key }
 }
 
-fn Spellings.of(self, team: Str) -> Text { @by_key.get(unicode.name_key(team)) else team }
+fn Spellings.of(self, team: Str) -> Text { @by_key.get(team_key(team)) else team }
+
+fn team_key(team: Str) -> Text { unicode.name_key(sheet.visible(team)) }
 
 // Returns each row's own team, or else its nearest ancestor's.
 fn given_teams(

@@ -109,7 +109,7 @@ fn next_filled_row(edit reader: csv.Reader) -> Bool {
 
 fn read_headings(edit reader: csv.Reader) -> Headings {
   if not next_filled_row(edit reader) { return Headings { line: 1, names: [] } }
-  names = reader.row.map(heading => tidy(heading).lower_ascii().replace(" ", "_"))
+  names = reader.row.map(heading => visible(tidy(heading)).lower_ascii().replace(" ", "_"))
   Headings { line: reader.line, names }
 }
 
@@ -169,7 +169,7 @@ fn read_span(cells: Cells, from: Column, to: Column) -> Span? {
 }
 
 fn read_date(cells: Cells, column: Column) -> time.Date? {
-  text = cells.get(column)
+  text = visible(cells.get(column))
   if text.is_empty() { return none }
   date = time.Date.parse(text)
     else fail mistake(cells.line, "{column.name} \"{text}\" isn't a date such as 2027-03-31")
@@ -188,4 +188,12 @@ pub fn tidy(text: Str) -> Text {
     .split_where(text, c => c.is_space() or unicode.category(c) is :control)
     .filter(word => word.chars.any(c => not unicode.is_default_ignorable(c)))
     .join(" ")
+}
+
+// Leaves out what can't be seen, such as a zero-width space, for comparing text and not for
+// printing it. Tag characters stay, since they tell one flag from another.
+pub fn visible(text: Str) -> Text {
+  unicode
+    .split_where(text, c => unicode.is_default_ignorable(c) and c is not '\u{e0020}'..='\u{e007f}')
+    .join("")
 }
