@@ -47,6 +47,14 @@ pub fn lay_out(plan: Plan, paper: Paper, across: Across?) -> Layout {
       and every page in result.pages { page.is_on(result.windows, paper) }
   }
 
+  // All pages have one scale, at which the longest window fills the chart's width.
+  claim if succeeds {
+    every page in result.pages {
+      (every window in result.windows { window.end - window.start <= page.scale.full_days })
+        and any window in result.windows { window.end - window.start == page.scale.full_days }
+    }
+  }
+
   // Every day of every task is on a page that has the task, so one that's cut is on both sides.
   claim if succeeds {
     every at, task in plan.tasks {
