@@ -4,8 +4,10 @@
 - **What is the input?** SPEC.md doesn't say. It's a CSV file, since any spreadsheet or planning tool can export one.
 - **What if the file gives a summary dates that its subtasks contradict?** The subtasks win, as SPEC.md says, and a warning names the line.
 - **Is a task cut when a break passes only through its shadow?** It counts as cut, because a shadow with no name tells the reader nothing.
+- **Should cutting a dotted line cost as much as cutting a bar?** It does, since the task is then named on both pages. So a break may cut two bars to spare three dotted lines. The alternative is to count bars first.
 - **Should pages line up when they're taped side by side?** They don't. Each page is packed by itself, to be read as a handout.
-- **Is a page still the command's once someone has edited it?** It is if it still has its name, its page number and the command's own tag, so the next run removes it. So is a page from another folder that has all three. Rename it to keep it.
+- **Is a page still the command's once someone has edited it?** It is if it still has its name, its page number and the command's own tag, so the next run removes it. So is a page from another folder that has all three. Rename it to keep it. The alternative is a checksum in each page, so that an edited one stops the run, as would every page that was made without one.
+- **May another program write a page while the command runs?** Not safely. A file that replaces an old page just after it's checked is removed. Runs of this command take turns.
 
 ## Rules that must always hold
 1. Two tasks share a row only if neither their bars nor their labels touch.
@@ -21,7 +23,7 @@
 - Headings may be in any case, with spaces for underscores. An unknown column gets a warning, and only a known one is a mistake if it's repeated.
 - Cells may be separated by commas, semicolons, tabs or bars. Empty rows are skipped, even above the headings. Every other row needs a cell for each heading.
 - Line breaks and runs of spaces in a cell become one space.
-- Teams that differ only in case are one team, spelled as it first appears. Ids have to match exactly.
+- Teams that differ only in case are one team, spelled as it first appears. Turkish İ and ı aren't paired with i and I. Ids have to match exactly.
 - Invisible characters, such as a zero-width space, make no difference to a heading, a date or a team.
 - A task with no team of its own or above it goes in "No team". Such a summary goes with its children if they share a team, and otherwise in "Across teams". If the file has a team of either name, it's the same lane.
 - A summary's planned dates are rolled up from the children that have them. Its own are used only if none does.

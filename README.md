@@ -13,7 +13,7 @@ a browser to print them.
 
 | Option | Meaning |
 |-|-|
-| `-o`, `--out FOLDER` | Where the pages go. An earlier run's pages there are removed. |
+| `-o`, `--out FOLDER` | Where the pages go. An earlier run's pages there are removed, even if you've edited them. |
 | `--title TEXT` | The heading of every page. |
 | `--paper NAME` | `a4` (the default), `a3`, `letter` or `tabloid`, all landscape. |
 | `--across N` | Divide the project's time among N pages. Lanes take as many pages down as they need. |
@@ -55,17 +55,20 @@ proofs are about runs that finish, and don't rule out a crash.
   label begins with its whole name, unless that would make the label wider than the chart. Then the
   name ends with an ellipsis. How much of it is kept, and that only a summary is ever repeated in
   one stretch of time, are only tested. (`pages.lay_out`)
-- **Dates and slip.** Every bar and shadow is placed at its own dates on its page's scale, and the
-  slip in a label is the true number of days. A task's late days are just those after its planned
-  end. Painting them red, and that the calendar agrees with the scale, are only tested.
-  (`pages.lay_out`, `plan.Task.overrun`)
+- **Dates and slip.** All pages have one scale, at which the longest stretch of time fills the
+  chart. Every bar and shadow is placed at its own dates on it, and the slip in a label is the true
+  number of days. A task's late days are just those after its planned end. Painting them red, the
+  dotted line from a shadow to its bar, and that the calendar agrees with the scale, are only
+  tested. (`pages.lay_out`, `plan.Task.overrun`)
 - **Breaks.** The stretches of time cover the project, with no day missed or repeated. Each break is
   within an eighth of a page of an even split, and no other such day cuts fewer of the project's
-  tasks, counting summaries and shadows. The number of stretches, and how a tie is settled, are only
-  tested. (`pages.lay_out`)
+  tasks. A task or a summary counts as cut if the break passes through its bar, its shadow or the
+  dotted line between them. The number of stretches, and how a tie is settled, are only tested.
+  (`pages.lay_out`)
 - **Files.** A file is only removed after it has been read, and began with the tag that names this
-  command as its maker. Pages are only saved by a call that refuses to overwrite. Another program
-  could still replace a page in the instant between that read and the removal. (`output.save`)
+  command as its maker. That it also has the name that the command gave it is only tested. Pages are
+  only saved by a call that refuses to overwrite. Another program could still replace a page in the
+  instant between that read and the removal. (`output.save`)
 
 ## What's only tested
 Random projects are drawn, with shuffled rows, blank and respelled teams, and with and without
@@ -78,9 +81,11 @@ Random projects are drawn, with shuffled rows, blank and respelled teams, and wi
 - the lanes' order, counts and pointers to other pages
 
 Simulated crashes, full disks and simultaneous runs never leave old and new pages mixed. Someone
-else's picture, link or folder that's named like a page stops the run, and is kept. Reading the CSV
-has example tests, and a script charts 20,000 tasks.
+else's picture, link or folder that's named like a page stops the run, and is kept. So is a page
+that was copied to another number. The CSV reader is tried on sheets with random separators, column
+orders, unused columns, empty rows and bad lines. A script charts 20,000 tasks.
 
 Text is measured by Helvetica's widths, and by estimates for other scripts. Each label tells the
-viewer to fit that width, as browsers do. A viewer that ignores SVG's `textLength` and has no
-Helvetica, Arial or Liberation Sans may set labels wider than their room.
+viewer to fit that width, as browsers do. A viewer that ignores SVG's `textLength` may set a label
+wider than its room, if the label is in another script or the viewer has no Helvetica, Arial or
+Liberation Sans.
