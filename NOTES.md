@@ -1,22 +1,18 @@
 # Notes
 
 ## Open questions
-- **What is the input?** SPEC.md doesn't say. It's a CSV file, since any spreadsheet or planning tool can export one.
-- **What if the file gives a summary dates that its subtasks contradict?** The subtasks win, as SPEC.md says, and a warning names the line.
-- **Is a task cut when a break passes only through its shadow?** It counts as cut, because a shadow with no name tells the reader nothing.
-- **Should cutting a dotted line cost as much as cutting a bar?** It does, since the task is then named on both pages. So a break may cut two bars to spare three dotted lines. The alternative is to count bars first.
-- **Should pages line up when they're taped side by side?** They don't. Each page is packed by itself, to be read as a handout.
-- **Is a page still the command's once someone has edited it?** It is if it still has its name, its page number and the command's own tag, so the next run removes it. So is a page from another folder that has all three. Rename it to keep it. The alternative is a checksum in each page, so that an edited one stops the run, as would every page that was made without one.
-- **May another program write a page while the command runs?** Not safely. A file that replaces an old page just after it's checked is removed. Runs of this command take turns.
+None.
 
 ## Rules that must always hold
-1. Two tasks share a row only if neither their bars nor their labels touch.
+1. Two tasks share a row only if neither their bars nor their labels touch, counting every word of the labels.
 2. A summary runs exactly from its earliest child's start to its latest child's end.
 3. A task cut by a page break is named on both pages.
 4. No task is left off the chart, put in another team's lane, or pushed off the paper.
 5. Every bar and shadow stands at its own dates, and the slip beside it is the true number of days.
 6. A page break goes where it cuts the fewest tasks, among the days near an even split.
 7. I never print last week's page among this week's, and never lose a file that the command didn't make.
+8. No summary, nor the project, is shown as done while a task below it is unfinished.
+9. Just the tasks that are overdue or late to start are flagged, and the labels, lane counts and printed list agree.
 
 ## Other rules
 ### The file
@@ -24,11 +20,24 @@
 - Cells may be separated by commas, semicolons, tabs or bars. Empty rows are skipped, even above the headings. Every other row needs a cell for each heading.
 - Line breaks and runs of spaces in a cell become one space.
 - Teams that differ only in case are one team, spelled as it first appears. Turkish İ and ı aren't paired with i and I. Ids have to match exactly.
-- Invisible characters, such as a zero-width space, make no difference to a heading, a date or a team.
+- Invisible characters, such as a zero-width space, make no difference to a heading, a date, a progress figure or a team.
 - A task with no team of its own or above it goes in "No team". Such a summary goes with its children if they share a team, and otherwise in "Across teams". If the file has a team of either name, it's the same lane.
+- If the file gives a summary dates that its subtasks contradict, the subtasks win, and a warning names the line.
 - A summary's planned dates are rolled up from the children that have them. Its own are used only if none does.
 - Each bad row is listed with its first mistake, but nothing is read after a misplaced quote. Ids, parents and missing dates are checked once the rows are sound.
 - A file with a mistake, or with no tasks, draws nothing and leaves the folder alone.
+
+### Progress and the status date
+- Progress is a whole number from 0 to 100, with or without `%` straight after it. Empty means 0. Anything else, such as `+5` or `50 %`, is a mistake.
+- A summary's progress is the average over all the tasks below it that have no subtasks, weighted by their current days, and rounded down only at the end. So is the project's, which is printed if the file has the column.
+- A summary's own figure is ignored, with a warning if it differs. An empty cell there gives no figure, and gets no warning.
+- A label has the name, any slip, the progress (`40%`, `done`, or nothing at 0), any flag, and then the notes. The name is shortened before the progress or the flag.
+- The done share of a task's bar has a thick, dark top edge. It's a share of the whole bar, from its start, however the pages divide it. A summary's bar has none.
+- `--as-of` puts the date at the head of every page, and a line at the start of that day on the pages that have it. The line breaks off around any words. The date may lie outside the project, and never changes the stretches or breaks.
+- With both the date and the column, a task that isn't a summary is `overdue` if it's under 100 and its current end is before the date. Otherwise it's `late to start` if it's at 0 and its current start is before the date.
+- Flagged tasks are printed by the day that they missed and then by line, each with the page that has its bar on that day.
+- A lane's heading adds how many of the tasks that it counts are done, overdue and late to start, leaving out zeros.
+- The key explains the done edge, the line and each flag only if some page of the run has one.
 
 ### The chart
 - Slip is the calendar days from the planned end to the current end. The part of a task's bar after its planned end is red.
@@ -42,9 +51,12 @@
 ### Pages
 - Without `--across`, time is divided into stretches of about 32 weeks on A4, in proportion to the width on other paper, but into no more than one stretch for each 50 tasks.
 - `--across` can't be more than the project's days.
-- A break may move an eighth of a page from the even split. Summaries count among the tasks that it cuts. A tie goes to a Monday, and then to the nearest day.
+- A break may move an eighth of a page from the even split. Summaries count among the tasks that it cuts, and a cut shadow or dotted line counts as much as a cut bar. A tie goes to a Monday, and then to the nearest day.
 - All pages have the same scale, so a shorter stretch leaves room at the right.
+- Each page is packed by itself, so rows don't line up when pages are taped side by side.
 - Pages run through all the lanes for one stretch, and then the next. A lane with nothing in a stretch is left out of it, and a stretch with no tasks gets a page that says so.
 - A lane or a summary's frame is only split down the pages if it's taller than one. Its heading or its summary is then repeated.
 - If the folder has a `page-N.svg` that this command didn't make, the run is refused. A link or a folder of that name is never its own, and nor is a page that was copied or renamed to another number.
+- A page is the command's if it has its name, its page number and the command's tag, even if it was edited or came from another folder. Rename it to keep it.
+- Runs of this command take turns, but nothing guards against another program writing a page during a run.
 - A run that's interrupted may leave only some of its pages, or some of the old ones, but never both.
