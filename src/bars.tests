@@ -1,6 +1,7 @@
 import ./marks
 import ./plan { About }
 import ./span { Span }
+import ./work { Work }
 
 fn days(start: Int, end: Int) -> Span { Span { start, end } }
 
@@ -8,7 +9,14 @@ fn days(start: Int, end: Int) -> Span { Span { start, end } }
 const scale = Scale { window: Span { start: 0, end: 100 }, full_days: 100, width: 50_000 }
 
 fn drawn(current: Span, planned: Span?, children: [Size] = []) -> Text {
-  task = Task { about: About { line: 2, name: "Dig", team: "Site" }, children, current, planned }
+  task = Task {
+    about: About { line: 2, name: "Dig", team: "Site" },
+    children,
+    current,
+    planned,
+    work: Work.of(current, 0),
+  }
+
   mark = marks.mark(0, task, "", scale) else panic("the task is in the window")
   draw(task, mark, scale, 0, :blue).xml()
 }

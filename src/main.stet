@@ -9,7 +9,8 @@ import ./project
 import ./sheet { Remark }
 
 // Draws a CSV file of tasks as SVG pages for printing. Its columns are name, start and end, and if
-// you like id, parent, team, planned_start and planned_end. Dates are written as 2027-03-31.
+// you like id, parent, team, planned_start, planned_end and progress. Dates are written as
+// 2027-03-31, and progress as 40 or 40%.
 data Options {
   tasks: cli.File,
   out: cli.File,                     // the folder for page-01.svg and the rest
@@ -35,6 +36,7 @@ fn run(options: Options) {
 
   tasks = found.plan.tasks.size.with_noun("task", "tasks")
   Console.print("{tasks} on {layout.pages.size.with_noun("page", "pages")}")
+  if found.plan.has_progress { Console.print("{found.plan.progress()}% done") }
 }
 
 fn print_remarks(kind: Str, remarks: [Remark]) {

@@ -151,6 +151,43 @@ test "a command line that can't be followed exits with 2" with scenarios {
   })
 }
 
+const groundwork = """
+  id,name,team,parent,start,end,progress
+  1,Groundwork,Site,,,,
+  2,Dig,,1,2027-01-04,2027-01-13,100
+  3,Pour,,1,2027-01-14,2027-02-12,50%
+  4,Inspection,Legal,,2027-02-15,2027-02-24,
+  """
+
+test "the project's progress is the second line" with scenarios {
+  with_tool(() => {
+    write_file("in", groundwork)
+    expect run_command("in -o out") == CommandResult { stdout: "4 tasks on 1 page\n50% done\n" }
+  })
+}
+
+test "each bad progress figure is a mistake on its line" with scenarios {
+  with_tool(() => {
+    write_file(
+      "in",
+      """
+        name,start,end,progress
+        Dig,2027-01-04,2027-01-13,101
+        Pour,2027-01-14,2027-02-12,0.5
+        """,
+    )
+    expect run_command("in -o out") == CommandResult {
+      exit_code: 1,
+      stderr: """
+        schedule-bars: line 2: progress "101" isn't a whole number from 0 to 100
+        schedule-bars: line 3: progress "0.5" isn't a whole number from 0 to 100\n
+        """,
+    }
+
+    expect page(1) is none
+  })
+}
+
 test "whatever fails, old and new pages are never mixed, and the next run mends it" with scenarios {
   with_tool(() => {
     expect run_command("in -o out --across 3 --title Old").exit_code == 0

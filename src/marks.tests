@@ -1,4 +1,5 @@
 import ./plan { About }
+import ./work { Work }
 
 fn days(start: Int, end: Int) -> Span { Span { start, end } }
 
@@ -6,7 +7,14 @@ fn days(start: Int, end: Int) -> Span { Span { start, end } }
 const scale = Scale { window: Span { start: 0, end: 100 }, full_days: 100, width: 50_000 }
 
 fn marked(name: Str, current: Span, planned: Span? = none, note: Str = "") -> Mark {
-  task = Task { about: About { line: 2, name, team: "Site" }, children: [], current, planned }
+  task = Task {
+    about: About { line: 2, name, team: "Site" },
+    children: [],
+    current,
+    planned,
+    work: Work.of(current, 0),
+  }
+
   mark(0, task, note, scale) else panic("the task is in the window")
 }
 

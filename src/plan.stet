@@ -1,14 +1,16 @@
-// The project's tasks, with every summary's dates rolled up from its children.
+// The project's tasks, with every summary's dates and progress rolled up from its children.
 import ./span { Midnight, Span }
+import ./work { Percent, Work }
 
 // What the file says about a task, apart from its dates.
 pub data About { line: Int, name: Text, team: Text }
 
 // A task that has children is a summary. They're given by their places in the plan.
-pub data Task { about: About, children: List<Size>, current: Span, planned: Span? }
+pub data Task { about: About, children: List<Size>, current: Span, planned: Span?, work: Work }
 
 // Children come before their summaries, so no work on a plan needs recursion, however deep it is.
-pub type Plan { pub readonly tasks: List<Task> = [] }
+// `has_progress` is whether the file has that column. Without it, every task is at 0.
+pub type Plan { pub readonly tasks: List<Task> = [], pub readonly has_progress: Bool }
   claim every at, task in @tasks {
     every child in task.children { child < at }
   }
@@ -40,12 +42,21 @@ spec fn is_plan_rolled_up(planned: Span?, children: [Size], tasks: [Task]) -> Bo
     and (any child in children { tasks[child].planned is some(own) and own.end == whole.end })
 }
 
-pub fn Plan.new() -> Plan { Plan {} }
+pub fn Plan.new(has_progress: Bool = false) -> Plan { Plan { has_progress } }
 
-pub fn Plan.add_task(edit self, take about: About, current: Span, planned: Span?) {
-  claim @tasks == old @tasks + [Task { about: old about, children: [], current, planned }]
+pub fn Plan.add_task(
+  edit self,
+  take about: About,
+  current: Span,
+  planned: Span?,
+  progress: Percent = 0,
+) {
+  claim @tasks
+    == old @tasks + [
+      Task { about: old about, children: [], current, planned, work: Work.of(current, progress) },
+    ]
 
-  @tasks.push(Task { about, children: [], current, planned })
+  @tasks.push(Task { about, children: [], current, planned, work: Work.of(current, progress) })
 }
 
 // `own_plan` is only used if none of the children was planned, as when a task is broken down later.
@@ -66,7 +77,8 @@ pub fn Plan.add_summary(edit self, take about: About, take children: List<Size>,
   }
 
   planned = hull_of(children.filter_map(child => @tasks[child].planned)) else own_plan
-  @tasks.push(Task { about, children, current, planned })
+  work = Work.total(children.map(child => @tasks[child].work))
+  @tasks.push(Task { about, children, current, planned, work })
 }
 
 fn hull_of(spans: [Span]) -> Span? {
@@ -83,6 +95,13 @@ fn hull_of(spans: [Span]) -> Span? {
 }
 
 pub fn Task.is_summary(self) -> Bool { not @children.is_empty() }
+
+pub fn Task.progress(self) -> Percent { @work.percent() }
+
+// Returns the whole project's progress, as if it were the summary of all its tasks.
+pub fn Plan.progress(self) -> Percent {
+  Work.total(@tasks.filter(task => not task.is_summary()).map(task => task.work)).percent()
+}
 
 // Returns how many days after its planned end the task now ends, or none if it wasn't planned.
 pub fn Task.slip(self) -> Int? { @planned.map(planned => @current.end - planned.end) }

@@ -22,3 +22,25 @@ test "a summary of new tasks keeps its own plan" {
   plan.add_summary(called("Ground"), [0], days(0, 14))
   expect plan.tasks[1].slip() == 6
 }
+
+test "progress is weighted by the tasks' own days, and rounded down only at the end" {
+  var plan = Plan(has_progress: true)
+  plan.add_task(called("Dig"), days(0, 1), days(0, 50), 100)
+  plan.add_task(called("Pour"), days(90, 92), none, 0)
+  plan.add_summary(called("Ground"), [0, 1], none)
+  plan.add_task(called("Roof"), days(0, 1), none, 100)
+  plan.add_summary(called("House"), [2, 3], none)
+  plan.add_task(called("Fence"), days(0, 4), none, 25)
+
+  // From Ground's rounded 33%, House would be at 49.
+  expect plan.tasks.map(task => task.progress()) == [100, 0, 33, 100, 50, 25]
+  expect plan.progress() == 37
+}
+
+test "the least unfinished work keeps a summary and the project from being done" {
+  var plan = Plan(has_progress: true)
+  plan.add_task(called("Wait"), days(-719_528, 2_932_897), none, 100)
+  plan.add_task(called("Sign"), days(0, 1), none, 99)
+  plan.add_summary(called("All"), [0, 1], none)
+  expect (plan.tasks[2].progress(), plan.progress()) == (99, 99)
+}

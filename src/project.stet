@@ -67,7 +67,8 @@ fn from_sheet(found: Sheet) -> Project {
   spellings = Spellings(rows)
   teams = given_teams(rows, links, order, spellings)
 
-  var plan = Plan(), warnings = found.warnings, places = List.filled(rows.size, Size(0))
+  var plan = Plan(found.has_progress), warnings = found.warnings
+  var places = List.filled(rows.size, Size(0))
   for step, at in reverse order {
     invariant plan.tasks.size == order.size - step and places.size == rows.size
     invariant every done in step..order.size { places[order[done]] == order.size - 1 - done }
@@ -104,10 +105,11 @@ fn from_sheet(found: Sheet) -> Project {
     about = About { line: row.line, name: row.name, team }
     places[at] = plan.tasks.size
     if children.is_empty() {
-      plan.add_task(about, row.current else panic("link refuses a task with no dates"), row.planned)
+      current = row.current else panic("link refuses a task with no dates")
+      plan.add_task(about, current, row.planned, row.progress else 0)
     } else {
       plan.add_summary(about, children, row.planned)
-      warnings.extend(overruled_dates(row, plan.tasks[places[at]]))
+      warnings.extend(overruled_cells(row, plan.tasks[places[at]]))
     }
   }
 
@@ -261,7 +263,7 @@ fn team_of(childrens_teams: [Text]) -> Text {
   if childrens_teams.all(team => team == first) { first } else { mixed_teams }
 }
 
-fn overruled_dates(row: Row, summary: Task) -> List<Remark> {
+fn overruled_cells(row: Row, summary: Task) -> List<Remark> {
   var warnings = List<Remark>()
   if row.current is some(given) and given != summary.current {
     warnings.push(remark(row, "the summary runs {dates(summary.current)}, as its subtasks do"))
@@ -269,6 +271,12 @@ fn overruled_dates(row: Row, summary: Task) -> List<Remark> {
 
   if row.planned is some(given) and summary.planned is some(planned) and given != planned {
     warnings.push(remark(row, "the summary was planned for {dates(planned)}, as its subtasks were"))
+  }
+
+  if row.progress is some(given) and given != summary.progress() {
+    warnings.push(
+      remark(row, "the summary's progress is {summary.progress()}%, as its subtasks' is")
+    )
   }
 
   warnings

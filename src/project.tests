@@ -29,6 +29,14 @@ test "a summary's dates give way to its subtasks', wherever they are in the file
   ]
 }
 
+test "a summary's own progress is ignored, with a warning if it's another figure" {
+  (cell, is_overruled) = each(("", false), ("40%", false), ("0", true), ("100", true))
+  project = read("id,name,parent,start,end,progress\n1,Phase,,,,{cell}\n2,Dig,1,{days},40")
+  expect project.plan.tasks.map(task => task.progress()) == [40, 40]
+  expect lines_of(project.warnings)
+    == if is_overruled { ["2: the summary's progress is 40%, as its subtasks' is"] } else { [] }
+}
+
 test "a blank team comes from above, or else from below" {
   expect teams_in(["1,A,Site,,,", "2,B,,1,,", "3,C,,2,{days}", "4,D,Legal,2,{days}"])
     == ["Site", "Site", "Site", "Legal"]

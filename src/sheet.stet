@@ -3,6 +3,7 @@ import csv
 import time
 import unicode
 import ./span { Span }
+import ./work { Percent }
 
 // A row as it was written. A text is empty where its cell was.
 pub data Row {
@@ -13,6 +14,7 @@ pub data Row {
   parent: Text = "",
   current: Span? = none,
   planned: Span? = none,
+  progress: Percent? = none,
 }
 
 // Something to tell the user about a line of the file.
@@ -21,7 +23,7 @@ pub data Remark { line: Int, message: Text }
 // The failure for a file that can't be charted.
 pub data Mistakes { remarks: List<Remark> }
 
-pub data Sheet { rows: List<Row>, warnings: List<Remark> }
+pub data Sheet { rows: List<Row>, has_progress: Bool, warnings: List<Remark> }
 
 table Column    | is_required: Bool {
   id            | false
@@ -32,6 +34,7 @@ table Column    | is_required: Bool {
   end           | true
   planned_start | false
   planned_end   | false
+  progress      | false
 }
 
 // What the columns are called, in lower case and with underscores for spaces.
@@ -84,7 +87,7 @@ fn read_text(text: Str) -> Sheet {
   }
 
   if not mistakes.is_empty() { fail Mistakes { remarks: mistakes } }
-  Sheet { rows, warnings }
+  Sheet { rows, has_progress: headings.has(:progress), warnings }
 }
 
 // The right separator is the one that gives the required headings. If none does, the guess only
@@ -114,10 +117,10 @@ fn read_headings(edit reader: csv.Reader) -> Headings {
 }
 
 fn Headings.missing_column(self) -> Column? {
-  Column.all.first_where(
-    column => column.is_required and not @names.any(name => name == column.name)
-  )
+  Column.all.first_where(column => column.is_required and not @has(column))
 }
+
+fn Headings.has(self, column: Column) -> Bool { @names.any(name => name == column.name) }
 
 // Warns of each unknown column, since a misspelled `planned_end` would otherwise hide every slip.
 fn check_headings(headings: Headings) -> List<Remark> {
@@ -153,6 +156,7 @@ fn read_row(cells: Cells) -> Row {
     parent: cells.get(:parent),
     current: read_span(cells, :start, :end),
     planned: read_span(cells, :planned_start, :planned_end),
+    progress: read_progress(cells),
   }
 }
 
@@ -174,6 +178,13 @@ fn read_date(cells: Cells, column: Column) -> time.Date? {
   date = time.Date.parse(text)
     else fail mistake(cells.line, "{column.name} \"{text}\" isn't a date such as 2027-03-31")
   date
+}
+
+fn read_progress(cells: Cells) -> Percent? {
+  text = visible(cells.get(:progress))
+  if text.is_empty() { return none }
+  if text.trim_suffix("%").parse_digits(10) is some(number) and number <= 100 { return number }
+  fail mistake(cells.line, "progress \"{text}\" isn't a whole number from 0 to 100")
 }
 
 // A column that's left out reads as empty.

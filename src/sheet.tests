@@ -173,3 +173,38 @@ test "a file that isn't a table of tasks is refused" {
 }
 
 test "a control character becomes a space" { expect tidy("Dig\u{1}\u{7f}deep") == "Dig deep" }
+
+fn with_progress(cell: Str) -> Text { "name,start,end,progress\nDig,,,{cell}" }
+
+test "progress is a whole number up to 100, with or without a percent sign" {
+  number = each(0..=100)
+  cell = each("{number}", "{number}%", " 0{number}\u{200b}% ")
+  expect read(with_progress(cell)).rows[0].progress == number
+}
+
+test "an empty progress column is still there" {
+  sheet = read(with_progress(""))
+  expect sheet.has_progress and sheet.rows[0].progress is none and sheet.warnings.is_empty()
+  expect not read("name,start,end\nDig,,").has_progress
+}
+
+test "any other progress is a mistake" {
+  cell = each(
+    "101",
+    "101%",
+    "0.5",
+    "50.0",
+    "-0",
+    "-1",
+    "+5",
+    "%",
+    "%5",
+    "5%%",
+    "50 %",
+    "1e2",
+    "done",
+    "99999999999999999999",
+  )
+  expect mistakes_in(with_progress(cell))
+    == ["2: progress \"{cell}\" isn't a whole number from 0 to 100"]
+}
