@@ -8,6 +8,7 @@ pub const ink = "#1d2530"
 pub const faint_ink = "#5d6673"
 pub const late_ink = "#b3261e"
 const early_ink = "#1b6e3c"
+const progress_ink = "#173f73"
 const late_fill = "#f6b8b1"
 const shadow_fill = "#9aa1aa"
 
@@ -25,6 +26,8 @@ pub table Palette | dark: Str | pale: Str {
 // Distances down from the top of a row.
 const bar_top = 170
 const bar_height = 1000
+const done_top = 60
+const done_height = 230
 const baseline = 930
 const summary_baseline = 780
 const summary_top = 950
@@ -51,6 +54,9 @@ pub fn draw(task: Task, mark: Mark, scale: Scale, top: Int, palette: Palette) ->
     } else {
       late = if task.overrun() is some(days) { scale.place(days) } else { none }
       shapes.push(task_bar(across, late, top, palette))
+      if scale.place_share(task.current, task.progress()) is some(done) {
+        shapes.push(done_edge(done, top))
+      }
     }
 
     middle = top + if task.is_summary() { summary_top + 110 } else { bar_top + bar_height / 2 }
@@ -77,6 +83,11 @@ pub fn task_bar(across: Interval, late: Interval?, top: Int, palette: Palette) -
 
   shapes.add(svg.box("outline", across, y, bar_height, "none", palette.dark))
   shapes
+}
+
+// This is above the letters, and leaves the bar its colors. It's dark, to show in black and white.
+pub fn done_edge(across: Interval, top: Int) -> Html {
+  svg.box("done", across, top + done_top, done_height, ink)
 }
 
 pub fn summary_bar(across: Interval, top: Int, palette: Palette) -> Html {
@@ -106,8 +117,9 @@ fn end_mark(x: Int, bar: Interval, top: Int, palette: Palette) -> Html {
 }
 
 table ink_for(tone: Tone) -> Str {
-  :name  => ink
-  :note  => faint_ink
-  :late  => late_ink
-  :early => early_ink
+  :name     => ink
+  :note     => faint_ink
+  :late     => late_ink
+  :early    => early_ink
+  :progress => progress_ink
 }

@@ -173,10 +173,16 @@ fn Chart.signpost(self, lane: Size, window: Int) -> Text {
 fn Chart.status(self, lane: Lane) -> Text {
   work = lane.tasks.filter(at => not @plan.tasks[at].is_summary())
   if work.is_empty() {
-    return @slippage(lane.tasks, lane.tasks.size.with_noun("summary", "summaries"))
+    total = lane.tasks.size.with_noun("summary", "summaries")
+    return @slippage(lane.tasks, total) + @standing(lane.tasks)
   }
 
-  @slippage(work, work.size.with_noun("task", "tasks"))
+  @slippage(work, work.size.with_noun("task", "tasks")) + @standing(work)
+}
+
+fn Chart.standing(self, tasks: [Size]) -> Text {
+  done = tasks.count(at => @plan.tasks[at].progress() == 100)
+  if done == 0 { "" } else { ", {done} done" }
 }
 
 fn Chart.slippage(self, tasks: [Size], total: Str) -> Text {

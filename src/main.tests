@@ -1,6 +1,7 @@
 // These tests run the real main on a simulated machine.
 import sim
 import server/scenarios { CommandResult, check_concurrent, read_file, run_command, write_file }
+import ./printed
 
 const tasks = """
   id,name,team,parent,start,end,planned_start,planned_end
@@ -159,10 +160,17 @@ const groundwork = """
   4,Inspection,Legal,,2027-02-15,2027-02-24,
   """
 
-test "the project's progress is the second line" with scenarios {
+// Returns the labels on a saved page, in alphabetical order.
+fn labels(number: Int) -> List<Text> {
+  sheet = printed.read_page(page(number) else panic("the page wasn't saved"))
+  sheet.tasks.map(task => task.words().map(shape => shape.text).join(" ")).sorted()
+}
+
+test "progress is in the labels, and the project's is the second line" with scenarios {
   with_tool(() => {
     write_file("in", groundwork)
     expect run_command("in -o out") == CommandResult { stdout: "4 tasks on 1 page\n50% done\n" }
+    expect labels(1) == ["Dig done", "Groundwork 62%", "Inspection", "Pour 50%"]
   })
 }
 

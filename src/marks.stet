@@ -3,6 +3,7 @@ import zone
 import ./font { Style }
 import ./plan { Task }
 import ./span { Midnight, Span }
+import ./work { Percent }
 
 // The space between a bar's end and its label.
 pub const padding = 400
@@ -33,7 +34,17 @@ pub fn Scale.place(self, span: Span) -> Interval? {
   Interval { left: @x(shown.start), right: @x(shown.end) }
 }
 
-pub type Tone = name | note | late | early
+// Returns where the first `percent` of the whole of `span` goes, if any of that is in the window.
+pub fn Scale.place_share(self, span: Span, percent: Percent) -> Interval? {
+  // These are hundredths of a day from the window's start, since a share may end within a day.
+  start = 100 * (span.start - @window.start)
+  first = max(start, 0)
+  last = min(start + span.days() * percent, 100 * @window.days())
+  if first >= last { return none }
+  Interval { left: first * @width / (100 * @full_days), right: last * @width / (100 * @full_days) }
+}
+
+pub type Tone = name | note | late | early | progress
 
 // A part of a label. `offset` is measured from the label's left end.
 pub data Words { text: Text, style: Style, tone: Tone, offset: Size }
@@ -152,6 +163,12 @@ fn words_for(task: Task, note: Str, is_elsewhere: Bool, chart_width: Size) -> Li
   var tail = List<Words>()
   if task.slip() is some(days) and days != 0 {
     append(edit tail, slip_text(days), :strong, if days > 0 { :late } else { :early })
+  }
+
+  match task.progress() {
+    0 => {}
+    100 => append(edit tail, "done", :strong, :progress)
+    else => append(edit tail, "{task.progress()}%", :strong, :progress)
   }
 
   if is_elsewhere {

@@ -40,6 +40,14 @@ test "a label says how far the end has slipped" {
   expect marked("Dig", days(10, 20), days(5, 20)).texts() == ["Dig"]
 }
 
+test "a share is of the whole bar, however much of that is in the window" {
+  expect scale.place_share(days(10, 11), 50) == Interval { left: 5000, right: 5250 }
+  expect scale.place_share(days(-40, 60), 50) == Interval { left: 0, right: 5000 }
+  expect scale.place_share(days(90, 190), 50) == Interval { left: 45_000, right: 50_000 }
+  expect scale.place_share(days(-40, 60), 40) is none
+  expect scale.place_share(days(10, 20), 0) is none
+}
+
 test "a shadow whose bar is on another page says where it went" {
   found = marked("Dig", days(100, 110), days(80, 90))
   expect found.bar is none

@@ -1,5 +1,5 @@
-// Makes random projects, and works out from NOTES.md what their tasks' dates and teams should be.
-// It shares no code with the program.
+// Makes random projects, and works out from NOTES.md what their tasks' dates, teams and progress
+// should be. It shares no code with the program.
 import random
 import time
 
@@ -7,7 +7,16 @@ import time
 pub type Days = (Int, Int)
 
 // A parent is always an earlier item. The file has them in the order of their `rank`.
-pub data Item { rank: Int, name: Text, team: Text, parent: Size?, current: Days, planned: Days? }
+// `progress` is none if the file has no such column.
+pub data Item {
+  rank: Int,
+  name: Text,
+  team: Text,
+  parent: Size?,
+  current: Days,
+  planned: Days?,
+  progress: Int? = none,
+}
 
 pub table ProjectKind | tasks: Int | teams: Int | days: Int | percent_with_parent: Int {
   tiny                | 3          | 2          | 10        | 50
@@ -46,6 +55,16 @@ pub fn random_items(kind: ProjectKind, seed: u64) -> List<Item> {
   items
 }
 
+// Some projects are nearly finished, so that there are summaries at 99 and at 100.
+pub fn with_progress(items: [Item], seed: u64) -> List<Item> {
+  var rng = random.new(seed)
+  percent_done = [0, 30, 90][rng.below(3)]
+  items.map(item => {
+    unfinished = [0, 0, 1, 99, rng.below(100)][rng.below(5)]
+    Item { ..item, progress: if rng.below(100) < percent_done { 100 } else { unfinished } }
+  })
+}
+
 fn random_team(edit rng: random.Rng, kind: ProjectKind) -> Text {
   match rng.below(40) {
     0 => "no team"
@@ -66,16 +85,20 @@ pub fn as_csv(items: [Item]) -> Text {
     parent = item.parent.map(id => "{id}") else ""
     planned = item.planned.map(days => cells(days)) else ","
     rows[item.rank] = "{at},{item.name},{item.team},{parent},{cells(item.current)},{planned}"
+    if item.progress is some(percent) {
+      rows[item.rank].add(if percent == 0 and at % 2 == 0 { "," } else { ",{percent}" })
+    }
   }
 
-  "id,name,team,parent,start,end,planned_start,planned_end\n" + rows.join("\n")
+  last_heading = if items[0].progress is none { "" } else { ",progress" }
+  "id,name,team,parent,start,end,planned_start,planned_end{last_heading}\n" + rows.join("\n")
 }
 
 fn cells(days: Days) -> Text {
   "{time.Date.from_day_number(days.0)},{time.Date.from_day_number(days.1 - 1)}"
 }
 
-// Gives each item the team and the dates that it should be drawn with.
+// Gives each item the team, the dates and the progress that it should be drawn with.
 pub fn settled(given: [Item]) -> List<Item> {
   var items = copy given
   for at, item in given {
@@ -90,6 +113,7 @@ pub fn settled(given: [Item]) -> List<Item> {
     children = items.filter(item => item.parent == at)
     if outer(children.map(child => child.current)) is some(days) { items[at].current = days }
     if outer(children.filter_map(child => child.planned)) is some(days) { items[at].planned = days }
+    if given[at].progress is not none { items[at].progress = progress_below(given, at) }
     if items[at].team.is_empty() {
       items[at].team = match Set.of(children.map(child => child.team)).size {
         0 => first_spelling("No team", given)
@@ -100,6 +124,22 @@ pub fn settled(given: [Item]) -> List<Item> {
   }
 
   items
+}
+
+// Averages the items with no subtasks from `top` down, or all of them if it's none.
+pub fn progress_below(items: [Item], top: Size?) -> Int {
+  var total = 0, days = 0
+  for at, item in items {
+    if not is_within(items, at, top) or is_summary(items, at) { continue }
+    total += (item.current.1 - item.current.0) * (item.progress else 0)
+    days += item.current.1 - item.current.0
+  }
+
+  total / days
+}
+
+fn is_within(items: [Item], at: Size?, top: Size?) -> Bool {
+  at == top or (at is some(below) and is_within(items, items[below].parent, top))
 }
 
 fn first_spelling(team: Str, items: [Item]) -> Text {

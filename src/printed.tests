@@ -36,6 +36,8 @@ pub fn Printed.team_at(self, shape: Shape) -> Text? {
 
 pub fn Drawn.shape(self, class: Str) -> Shape? { @shapes.first_where(each => each.class == class) }
 
+pub fn Drawn.words(self) -> List<Shape> { @shapes.filter(each => not each.text.is_empty()) }
+
 // Returns the left and right of each shape of the class.
 pub fn Drawn.sides(self, class: Str) -> List<(Int, Int)> {
   @shapes.filter(each => each.class == class).map(each => (each.left, each.right))

@@ -11,10 +11,11 @@ import ./project
 const red = "#f6b8b1"
 
 table ink_of(class: Str) -> Str {
-  "name"  => "#1d2530"  // near black
-  "late"  => "#b3261e"  // red
-  "early" => "#1b6e3c"  // green
-  else    => "#5d6673"  // gray
+  "name"     => "#1d2530"  // near black
+  "late"     => "#b3261e"  // red
+  "early"    => "#1b6e3c"  // green
+  "progress" => "#173f73"  // navy
+  else       => "#5d6673"  // gray
 }
 
 // Where the days from `start` to `end` belong on a page whose `width` has room for so many `days`.
@@ -49,6 +50,7 @@ fn check_chart(given: [Item], size: Paper, across: Int?) {
 
   var windows = sheets.map(sheet => (sheet.start, sheet.end))
   windows.dedup()
+  expect plan.progress() == model.progress_below(given, none)
   expect windows.size == count and outer(windows) == whole
   check_breaks(windows, whole, items)
 
@@ -63,6 +65,7 @@ fn check_chart(given: [Item], size: Paper, across: Int?) {
     for task in sheet.tasks {
       expect sheet.team_at(name_of(task)) == items[id_of(task)].team
       check_shapes(task, items, ruler)
+      check_done_edge(task, items, ruler)
       check_label(task, items, ruler)
     }
   }
@@ -129,8 +132,11 @@ fn status(items: [Item], team: Str) -> Text {
 
   slips = counted.map(at => items[at].slip()).sorted()
   late = slips.count(days => days > 0)
-  if late == 0 { return "{total} in all" }
-  "{total} in all, {late} late, worst +{slips[slips.size - 1]}d"
+  var text = "{total} in all"
+  if late > 0 { text.add(", {late} late, worst +{slips[slips.size - 1]}d") }
+  done = counted.count(at => items[at].progress == 100)
+  if done > 0 { text.add(", {done} done") }
+  text
 }
 
 // Each break cuts the fewest tasks that it can, counting summaries and shadows. A tie goes to a
@@ -316,9 +322,27 @@ fn check_shapes(task: Drawn, items: [Item], ruler: Ruler) {
   expect task.shapes.all(a => task.shapes.all(b => a.bottom - b.top < 1600))
 }
 
+fn check_done_edge(task: Drawn, items: [Item], ruler: Ruler) {
+  item = items[id_of(task)]
+  (start, end) = item.current
+  percent = if model.is_summary(items, id_of(task)) { 0 } else { item.progress else 0 }
+
+  // This ruler counts in hundredths of a day.
+  fine = Ruler { ..ruler, start: 100 * ruler.start, end: 100 * ruler.end, days: 100 * ruler.days }
+  expect task.sides("done") == fine.boxes((100 * start, (100 - percent) * start + percent * end))
+
+  // It's near black, is drawn over the bar, and covers little of it and none of the capitals.
+  edge = task.shape("done") else return
+  bar = task.shape("bar") else panic("a done edge has no bar")
+  expect edge.fill == ink_of("name") and edge.bottom - edge.top >= 200
+  expect edge.top <= bar.top < edge.bottom < bar.top + 150
+  expect task.shapes.find(edge) is some(at)
+    and task.shapes[at..].all(shape => shape.class is not "bar" | "overrun")
+}
+
 fn check_label(task: Drawn, items: [Item], ruler: Ruler) {
   item = items[id_of(task)]
-  words = task.shapes.filter(shape => not shape.text.is_empty())
+  words = task.words()
   for at in 1..words.size { expect words[at - 1].right < words[at].left }
   expect words.all(shape => shape.fill == ink_of(shape.class))
 
@@ -331,6 +355,10 @@ fn check_label(task: Drawn, items: [Item], ruler: Ruler) {
   var expected = List<(Text, Text)>()
   if item.slip() > 0 { expected.push(("late", "+{item.slip()}d")) }
   if item.slip() < 0 { expected.push(("early", "−{-item.slip()}d")) }
+  if item.progress is some(percent) and percent > 0 {
+    expected.push(("progress", if percent == 100 { "done" } else { "{percent}%" }))
+  }
+
   if not ruler.shows(item.current) {
     date = time.Date.from_day_number(item.current.0)
     month = time.month_names[date.month - 1]
@@ -365,4 +393,23 @@ test "the printed pages keep every rule" (
 test "every kind of project keeps every rule" {
   set_time_limit(120s)
   check_chart(random_items(each(ProjectKind.all), 1), :a4, each(none, some(3)))
+}
+
+test "pages that show progress keep every rule" (
+  kind: ProjectKind,
+  seed: u64,
+  size: Paper,
+  across: FewAcross?,
+) {
+  set_time_limit(120s)
+  check_chart(model.with_progress(random_items(kind, seed), seed), size, across)
+}
+
+test "every kind of project keeps every rule with its progress" {
+  set_time_limit(120s)
+  check_chart(
+    model.with_progress(random_items(each(ProjectKind.all), 1), each(1, 2, 3)),
+    :letter,
+    3,
+  )
 }
