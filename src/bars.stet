@@ -2,7 +2,7 @@
 import markup
 import ./marks { Interval, Mark, Scale, Tone }
 import ./plan { Task }
-import ./svg
+import ./svg { Caption }
 
 pub const ink = "#1d2530"
 pub const faint_ink = "#5d6673"
@@ -64,13 +64,20 @@ pub fn draw(task: Task, mark: Mark, scale: Scale, top: Int, palette: Palette) ->
     if is_cut_right { shapes.push(arrow(across.right, tip, middle, palette)) }
   }
 
-  y = top + if task.is_summary() { summary_baseline } else { baseline }
-  for words in mark.words {
-    left = mark.label.left + words.offset
-    shapes.push(svg.text(words.tone.name, words.text, words.style, left, y, ink_for(words.tone)))
-  }
+  for caption in label(task, mark, top) { shapes.push(caption.draw()) }
 
   svg.group("task", shapes)
+}
+
+pub fn label(task: Task, mark: Mark, top: Int) -> List<Caption> {
+  mark.words.map(words => Caption {
+    class: words.tone.name,
+    words: words.text,
+    style: words.style,
+    left: mark.label.left + words.offset,
+    baseline: top + if task.is_summary() { summary_baseline } else { baseline },
+    fill: ink_for(words.tone),
+  })
 }
 
 // The late part has no outline of its own, which would strike through a label.

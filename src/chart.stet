@@ -1,8 +1,10 @@
 // Draws whole pages. Across a page, 0 is the chart's left edge and not the paper's.
 import markup
+import time
 import zone
 import ./axis { Axis, Period }
 import ./bars { Palette, faint_ink, ink }
+import ./date_line
 import ./font { Style }
 import ./lanes { Lane }
 import ./legend
@@ -10,8 +12,8 @@ import ./marks { Interval, slip_text }
 import ./pages { Band, Layout, Page }
 import ./paper { Paper, axis_tier_height, axis_top, chart_top, margin, row_height }
 import ./plan { Plan }
-import ./span { Span }
-import ./svg
+import ./span { Midnight, Span }
+import ./svg { Caption }
 
 const rule_ink = "#c3c9d1"
 const grid_ink = "#e9ebef"
@@ -40,6 +42,7 @@ pub fn Chart.draw(self, index: Size) -> Text {
     @header(page),
     calendar(page),
     svg.group("lanes", page.bands.map(band => @lane(band, page))),
+    @status_line(page),
     @footer(index),
   ]
 
@@ -68,17 +71,20 @@ fn Chart.header(self, page: Page) -> Html {
   baseline = margin + 1300
   dates = date_range(page.scale.window)
   dates_left = page.scale.width - Style.heading.width(dates)
-  title = Style.title.shortened(@title, dates_left - 2000)
+  as_of: Text = if @plan.as_of is some(day) { "Status on {date_text(day)}" } else { "" }
+  as_of_left = dates_left - if as_of.is_empty() { 0 } else { Style.heading.width(as_of) + 2000 }
+  title = Style.title.shortened(@title, as_of_left - 2000)
   svg.group("header", [
     svg.text("title", title, :title, 0, baseline, ink),
+    svg.text("as-of", as_of, :heading, as_of_left, baseline, ink),
     svg.text("dates", dates, :heading, dates_left, baseline, faint_ink),
   ])
 }
 
-fn date_range(span: Span) -> Text {
-  first = zone.format("%-d %b %Y", span.first_date().start_of_day())
-  last = zone.format("%-d %b %Y", span.last_date().start_of_day())
-  "{first} – {last}"
+fn date_range(span: Span) -> Text { "{date_text(span.start)} – {date_text(span.end - 1)}" }
+
+fn date_text(day: Midnight) -> Text {
+  zone.format("%-d %b %Y", time.Date.from_day_number(day).start_of_day())
 }
 
 // The axis, and its lines down the page.
@@ -99,13 +105,13 @@ fn calendar(page: Page) -> Html {
 
   shapes.push(svg.line((edge, axis_top), (edge, bottom), rule_ink))
   shapes.push(svg.line((0, bottom), (page.scale.width, bottom), rule_ink))
-  if page.bands.is_empty() {
-    shapes.push(
-      svg.text("empty", "No tasks on these days", :plain, 0, bottom + row_height, faint_ink)
-    )
-  }
+  if page.bands.is_empty() { shapes.push(no_tasks().draw()) }
 
   svg.group("calendar", shapes)
+}
+
+fn no_tasks() -> Caption {
+  Caption("empty", "No tasks on these days", :plain, 0, row_top(1), faint_ink)
 }
 
 fn tick(period: Period, style: Style, top: Int, bottom: Int, stroke: Str) -> List<Html> {
@@ -117,9 +123,9 @@ fn tick(period: Period, style: Style, top: Int, bottom: Int, stroke: Str) -> Lis
 }
 
 fn Chart.lane(self, band: Band, page: Page) -> Html {
-  palette = Palette.all[band.lane % Palette.all.size]
+  palette = palette_of(band)
   first_row = band.first_row + 1
-  var shapes: List<Html> = [@heading(band, page, palette)]
+  var shapes: List<Html> = [@heading(band, page)]
   for frame in band.block.frames {
     across = Interval {
       left: frame.across.left - frame_outset,
@@ -138,22 +144,57 @@ fn Chart.lane(self, band: Band, page: Page) -> Html {
   svg.group("lane", shapes)
 }
 
-fn Chart.heading(self, band: Band, page: Page, palette: Palette) -> Html {
+fn palette_of(band: Band) -> Palette { Palette.all[band.lane % Palette.all.size] }
+
+fn Chart.heading(self, band: Band, page: Page) -> Html {
+  top = row_top(band.first_row)
+  var shapes: List<Html> = [
+    svg.box("band", Interval { left: 0, right: page.scale.width }, top + 60, 1380, heading_fill),
+    svg.box("key", Interval { left: 0, right: 300 }, top + 60, 1380, palette_of(band).dark),
+  ]
+
+  for caption in @heading_words(band, page) { shapes.push(caption.draw()) }
+  svg.group("heading", shapes)
+}
+
+fn Chart.heading_words(self, band: Band, page: Page) -> List<Caption> {
   lane = @layout.lanes[band.lane]
   width = @layout.paper.chart_width()
-  top = row_top(band.first_row)
+  baseline = row_top(band.first_row) + 1070
   team = Style.heading.shortened(lane.team, width / 3)
   status = @status(lane)
   remarks = if band.is_continued { "continued · {status}" } else { status }
+  remarks_left = 1500 + Style.heading.width(team)
   signpost = @signpost(band.lane, page.window)
   signpost_left = width - 400 - Style.small.width(signpost)
-  svg.group("heading", [
-    svg.box("band", Interval { left: 0, right: width }, top + 60, 1380, heading_fill),
-    svg.box("key", Interval { left: 0, right: 300 }, top + 60, 1380, palette.dark),
-    svg.text("team", team, :heading, 700, top + 1070, palette.dark),
-    svg.text("status", remarks, :plain, 1500 + Style.heading.width(team), top + 1070, faint_ink),
-    svg.text("signpost", signpost, :small, signpost_left, top + 1040, faint_ink),
-  ])
+  [
+    Caption("team", team, :heading, 700, baseline, palette_of(band).dark),
+    Caption("status", remarks, :plain, remarks_left, baseline, faint_ink),
+    Caption("signpost", signpost, :small, signpost_left, baseline - 30, faint_ink),
+  ]
+}
+
+// Draws nothing unless the page has the status date.
+fn Chart.status_line(self, page: Page) -> Html {
+  day = @plan.as_of else return ""
+  if not (page.scale.window.start <= day < page.scale.window.end) { return "" }
+
+  // A page with no tasks has no rows for the line to follow, so there it goes all the way down.
+  x = page.scale.x(day)
+  if page.bands.is_empty() {
+    return date_line.draw(x, chart_top, row_top(@layout.paper.rows()), [no_tasks()])
+  }
+
+  var words = List<Caption>()
+  for band in page.bands {
+    words.append(@heading_words(band, page))
+    for cell in band.block.cells {
+      top = row_top(band.first_row + 1 + cell.row)
+      words.append(bars.label(@plan.tasks[cell.mark.task], cell.mark, top))
+    }
+  }
+
+  date_line.draw(x, chart_top, row_top(page.used_rows()), words)
 }
 
 // Says where to find the same lane across each of the window's breaks.

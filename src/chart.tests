@@ -42,6 +42,14 @@ test "a long title or team leaves room for what's beside it" {
   }
 }
 
+test "a long title leaves room for the status date" {
+  plan = project.read(tasks, as_of: 0).plan
+  page = Chart { title: "W".repeat(200), plan, layout: pages.lay_out(plan, :letter, 1) }.draw(0)
+  [title, as_of, dates, ..] = printed.read_page(page).words else panic("the page has no header")
+  expect as_of.text == "Status on 1 Jan 1970"
+  expect title.right < as_of.left and as_of.right < dates.left
+}
+
 test "a lane's heading sums up its slippage" {
   page = chart_of(tasks).draw(0)
   expect page.contains(">1 summary in all</text>")

@@ -1,6 +1,7 @@
 // schedule-bars TASKS --out FOLDER
 import cli
 import io
+import time
 import ./chart { Chart }
 import ./output
 import ./pages { Across }
@@ -17,17 +18,23 @@ data Options {
   title: Text = "Project schedule",  // the heading of every page
   paper: Paper = :a4,                // the size of the sheets, which are landscape
   across: Across?,                   // divide the project's time among N pages
+  as_of: time.Date?,                 // show where the work stands on this day
 }
 
 Options is cli.Cli {
-  tasks as "TASKS", out as "-o --out FOLDER", paper as "--paper", across as "--across N"
+  tasks as "TASKS",
+  out as "-o --out FOLDER",
+  paper as "--paper",
+  across as "--across N",
+  as_of as "--as-of DATE"
 }
 
 // No other code changes a file, so the claims of `output.save` hold for the whole command.
 claim never uses files except [files.read, output.save]
 
 fn run(options: Options) {
-  found = project.read(io.read(options.tasks.path()))
+  as_of = options.as_of?.day_number()
+  found = project.read(io.read(options.tasks.path()), as_of)
   print_remarks("warning: ", found.warnings)
 
   layout = pages.lay_out(found.plan, options.paper, options.across)

@@ -160,10 +160,13 @@ const groundwork = """
   4,Inspection,Legal,,2027-02-15,2027-02-24,
   """
 
+fn printed_page(number: Int) -> printed.Printed {
+  printed.read_page(page(number) else panic("the page wasn't saved"))
+}
+
 // Returns the labels on a saved page, in alphabetical order.
 fn labels(number: Int) -> List<Text> {
-  sheet = printed.read_page(page(number) else panic("the page wasn't saved"))
-  sheet.tasks.map(task => task.words().map(shape => shape.text).join(" ")).sorted()
+  printed_page(number).tasks.map(task => task.words().map(shape => shape.text).join(" ")).sorted()
 }
 
 test "progress is in the labels, and the project's is the second line" with scenarios {
@@ -193,6 +196,33 @@ test "each bad progress figure is a mistake on its line" with scenarios {
     }
 
     expect page(1) is none
+  })
+}
+
+test "a date without the column is shown, and prints nothing more" with scenarios {
+  with_tool(() => {
+    write_file("in", "name,start,end\nDig,2027-01-04,2027-01-13\nPour,2027-01-14,2027-02-12\n")
+    (date, heading, has_line) = each(
+      ("2027-02-01", "1 Feb 2027", true),
+      ("2027-02-13", "13 Feb 2027", false),
+      ("9999-12-31", "31 Dec 9999", false),
+    )
+    expect run_command("in -o out --as-of {date}")
+      == CommandResult { stdout: "2 tasks on 1 page\n" }
+    expect printed_page(1).as_of == "Status on {heading}"
+    expect printed_page(1).date_line.is_empty() != has_line
+    expect labels(1) == ["Dig", "Pour"]
+  })
+}
+
+test "a bad date leaves the folder alone" with scenarios {
+  with_tool(() => {
+    write_file("in", groundwork)
+    expect run_command("in -o out").exit_code == 0
+    before = page(1)
+    run = run_command("in -o out --as-of {each("2027-02-30", "2027-2-16", "16/02/2027", "today")}")
+    expect run.exit_code == 2 and run.stdout == "" and run.stderr.contains("--as-of")
+    expect page(1) == before
   })
 }
 

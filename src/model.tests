@@ -65,6 +65,13 @@ pub fn with_progress(items: [Item], seed: u64) -> List<Item> {
   })
 }
 
+// Returns a day within one of some item's start or end, where a flag may change.
+pub fn random_date(items: [Item], seed: u64) -> Int {
+  var rng = random.new(seed)
+  days = items[rng.below(items.size)].current
+  [days.0, days.1][rng.below(2)] + rng.below(3) - 1
+}
+
 fn random_team(edit rng: random.Rng, kind: ProjectKind) -> Text {
   match rng.below(40) {
     0 => "no team"

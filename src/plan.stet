@@ -10,7 +10,12 @@ pub data Task { about: About, children: List<Size>, current: Span, planned: Span
 
 // Children come before their summaries, so no work on a plan needs recursion, however deep it is.
 // `has_progress` is whether the file has that column. Without it, every task is at 0.
-pub type Plan { pub readonly tasks: List<Task> = [], pub readonly has_progress: Bool }
+// `as_of` begins the status date.
+pub type Plan {
+  pub readonly tasks: List<Task> = [],
+  pub readonly has_progress: Bool,
+  pub readonly as_of: Midnight?,
+}
   claim every at, task in @tasks {
     every child in task.children { child < at }
   }
@@ -42,7 +47,9 @@ spec fn is_plan_rolled_up(planned: Span?, children: [Size], tasks: [Task]) -> Bo
     and (any child in children { tasks[child].planned is some(own) and own.end == whole.end })
 }
 
-pub fn Plan.new(has_progress: Bool = false) -> Plan { Plan { has_progress } }
+pub fn Plan.new(has_progress: Bool = false, as_of: Midnight? = none) -> Plan {
+  Plan { has_progress, as_of }
+}
 
 pub fn Plan.add_task(
   edit self,

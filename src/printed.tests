@@ -24,6 +24,9 @@ pub data Printed {
   tasks: List<Drawn> = [],
   frames: List<Shape> = [],
   headings: List<Heading> = [],
+  date_line: List<Shape> = [],
+  words: List<Shape> = [],
+  as_of: Text = "",
   number: Text = "",
   foot: Int = 0,
 }
@@ -47,6 +50,10 @@ pub fn Shape.touches(self, other: Shape) -> Bool {
   @left <= other.right and other.left <= @right and @top <= other.bottom and other.top <= @bottom
 }
 
+pub fn Shape.overlaps(self, other: Shape) -> Bool {
+  @left < other.right and other.left < @right and @top < other.bottom and other.top < @bottom
+}
+
 pub fn read_page(svg: Str) -> Printed {
   var page = Printed {}, group = ""
   for line in svg.lines() {
@@ -56,9 +63,12 @@ pub fn read_page(svg: Str) -> Printed {
     }
 
     shape = read_shape(line) else continue
+    if not shape.text.is_empty() { page.words.push(shape) }
     match shape.class {
       _ if group == "task" => page.tasks[page.tasks.size - 1].shapes.push(shape)
       _ if group == "calendar" => page.calendar.push(shape)
+      _ if group == "date-line" => page.date_line.push(shape)
+      "as-of" => page.as_of = shape.text
       "frame" => page.frames.push(shape)
       "band" => page.headings.push(Heading { band: shape })
       "team" => page.headings[page.headings.size - 1].team = shape.text

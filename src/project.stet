@@ -2,7 +2,7 @@
 import unicode
 import ./plan { About, Plan, Task }
 import ./sheet { Mistakes, Remark, Row, Sheet }
-import ./span { Span }
+import ./span { Midnight, Span }
 
 pub data Project { plan: Plan, warnings: List<Remark> }
 
@@ -49,9 +49,11 @@ spec fn says_the_same(task: Task, row: Row) -> Bool {
     and if task.children.size == 0 { row.current == task.current and row.planned == task.planned }
 }
 
-pub fn read(bytes: [u8]) -> Project { from_sheet(sheet.read(bytes)) }
+pub fn read(bytes: [u8], as_of: Midnight? = none) -> Project {
+  from_sheet(sheet.read(bytes), as_of)
+}
 
-fn from_sheet(found: Sheet) -> Project {
+fn from_sheet(found: Sheet, as_of: Midnight?) -> Project {
   // Each row becomes one task, whose children are just the rows that name it as their parent.
   claim if succeeds {
     any places: List<Size> { is_faithful(result.plan.tasks, found.rows, places) }
@@ -67,7 +69,7 @@ fn from_sheet(found: Sheet) -> Project {
   spellings = Spellings(rows)
   teams = given_teams(rows, links, order, spellings)
 
-  var plan = Plan(found.has_progress), warnings = found.warnings
+  var plan = Plan(found.has_progress, as_of), warnings = found.warnings
   var places = List.filled(rows.size, Size(0))
   for step, at in reverse order {
     invariant plan.tasks.size == order.size - step and places.size == rows.size

@@ -39,8 +39,8 @@ table usual_days(size: Paper) -> Int {
   :tabloid => 333
 }
 
-fn check_chart(given: [Item], size: Paper, across: Int?) {
-  plan = project.read(as_csv(given)).plan
+fn check_chart(given: [Item], size: Paper, across: Int?, as_of: Int? = none) {
+  plan = project.read(as_csv(given), as_of).plan
   items = model.settled(given)
   whole = outer(items.map(item => item.days())) else panic("there are tasks")
   asked = across.map(count => min(count, whole.1 - whole.0))
@@ -60,6 +60,7 @@ fn check_chart(given: [Item], size: Paper, across: Int?) {
     ruler = Ruler { start: sheet.start, end: sheet.end, days: longest, width: size.width - 5600 }
     check_spacing(sheet, size)
     check_calendar(sheet, ruler)
+    check_status_date(sheet, ruler, as_of)
     check_headings(sheets, index, items)
     check_frames(sheet, items)
     for task in sheet.tasks {
@@ -233,6 +234,32 @@ fn Unit.names(self, date: time.Date) -> List<Text> {
   }
 }
 
+// The line runs from the calendar to the last task, and only breaks off where there are words.
+fn check_status_date(sheet: Printed, ruler: Ruler, as_of: Int?) {
+  expect sheet.as_of == (as_of.map(day => "Status on {date_text(day)}") else "")
+  expect sheet.date_line.is_empty() != (as_of is some(day) and ruler.start <= day < ruler.end)
+  if sheet.date_line.is_empty() { return }
+
+  day = as_of else panic("only a date has a line")
+  for shape in sheet.date_line {
+    expect shape.left + shape.right == 2 * ruler.x(day) and shape.right - shape.left >= 100
+    expect shape.fill == ink_of("name") and shape.bottom < sheet.foot
+    expect not sheet.words.any(words => words.overlaps(shape))
+  }
+
+  strokes = sheet.date_line.filter(shape => shape.class == "stroke")
+  beside = sheet.words.filter(words => words.left - 250 < ruler.x(day) < words.right + 250)
+  lowest = sheet.tasks.map(task => name_of(task).bottom).max() else 50_000
+  for y in 7600..lowest by 50 {
+    expect (strokes + beside).any(shape => shape.top <= y <= shape.bottom)
+  }
+}
+
+fn date_text(day: Int) -> Text {
+  date = time.Date.from_day_number(day)
+  "{date.day} {time.month_names[date.month - 1][..3]} {date.year}"
+}
+
 fn name_of(task: Drawn) -> Shape { task.shape("name") else panic("a task isn't named") }
 
 fn id_of(task: Drawn) -> Size {
@@ -360,9 +387,7 @@ fn check_label(task: Drawn, items: [Item], ruler: Ruler) {
   }
 
   if not ruler.shows(item.current) {
-    date = time.Date.from_day_number(item.current.0)
-    month = time.month_names[date.month - 1]
-    expected.push(("note", "now starts {date.day} {month[..3]} {date.year}"))
+    expected.push(("note", "now starts {date_text(item.current.0)}"))
   }
 
   if item.parent is some(parent) and model.hosts(items, id_of(task)).last() != parent {
@@ -395,21 +420,28 @@ test "every kind of project keeps every rule" {
   check_chart(random_items(each(ProjectKind.all), 1), :a4, each(none, some(3)))
 }
 
-test "pages that show progress keep every rule" (
+test "pages that show where the work stands keep every rule" (
   kind: ProjectKind,
   seed: u64,
   size: Paper,
   across: FewAcross?,
+  has_progress: Bool,
+  has_date: Bool,
 ) {
   set_time_limit(120s)
-  check_chart(model.with_progress(random_items(kind, seed), seed), size, across)
+  plain = random_items(kind, seed)
+  items = if has_progress { model.with_progress(plain, seed) } else { plain }
+  check_chart(items, size, across, if has_date { model.random_date(items, seed) } else { none })
 }
 
-test "every kind of project keeps every rule with its progress" {
+test "every kind of project keeps every rule with its progress and a date" {
   set_time_limit(120s)
-  check_chart(
-    model.with_progress(random_items(each(ProjectKind.all), 1), each(1, 2, 3)),
-    :letter,
-    3,
-  )
+  seed: u64 = each(1, 2, 3)
+  items = model.with_progress(random_items(each(ProjectKind.all), 1), seed)
+  check_chart(items, :letter, 3, model.random_date(items, seed))
+}
+
+test "a small project keeps every rule on each day, from before it to after it" {
+  items = model.with_progress(random_items(:tiny, each(1, 2)), 1)
+  check_chart(items, :a4, each(1, 5), each(19_995..20_020))
 }

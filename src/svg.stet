@@ -46,6 +46,28 @@ pub fn text(class: Str, words: Str, style: Style, left: Int, baseline: Int, fill
     """
 }
 
+// Text and its place on a page, for other shapes to keep clear of.
+pub data Caption { class: Text, words: Text, style: Style, left: Int, baseline: Int, fill: Text }
+
+pub fn Caption.new(
+  class: Str,
+  words: Str,
+  style: Style,
+  left: Int,
+  baseline: Int,
+  fill: Str,
+) -> Caption {
+  Caption { class, words, style, left, baseline, fill }
+}
+
+pub fn Caption.draw(self) -> Html { text(@class, @words, @style, @left, @baseline, @fill) }
+
+pub fn Caption.right(self) -> Int { @left + @style.width(@words) }
+
+pub fn Caption.top(self) -> Int { @baseline - @style.size }
+
+pub fn Caption.bottom(self) -> Int { @baseline + @style.size / 4 }
+
 pub fn group(class: Str, shapes: [Html]) -> Html { "<g class=\"{class}\">\n{shapes}</g>\n" }
 
 test "text can't be taken for markup" {
