@@ -9,6 +9,7 @@ pub const faint_ink = "#5d6673"
 pub const late_ink = "#b3261e"
 const early_ink = "#1b6e3c"
 const progress_ink = "#173f73"
+pub const flag_ink = "#ffffff"
 const late_fill = "#f6b8b1"
 const shadow_fill = "#9aa1aa"
 
@@ -37,6 +38,9 @@ const shadow_height = 180
 // The size of a summary's end marks, and of the arrow on a bar that a page break cuts.
 const tip = 280
 
+// How far a badge stands out from its words. It's much less than the space around a label.
+const badge_outset = 100
+
 pub fn draw(task: Task, mark: Mark, scale: Scale, top: Int, palette: Palette) -> Html {
   var shapes = List<Html>()
   if task.planned is some(planned) and planned.shared_with(task.current) is none {
@@ -64,7 +68,10 @@ pub fn draw(task: Task, mark: Mark, scale: Scale, top: Int, palette: Palette) ->
     if is_cut_right { shapes.push(arrow(across.right, tip, middle, palette)) }
   }
 
-  for caption in label(task, mark, top) { shapes.push(caption.draw()) }
+  for at, caption in label(task, mark, top) {
+    if mark.words[at].tone is :flag { shapes.push(badge(caption)) }
+    shapes.push(caption.draw())
+  }
 
   svg.group("task", shapes)
 }
@@ -78,6 +85,12 @@ pub fn label(task: Task, mark: Mark, top: Int) -> List<Caption> {
     baseline: top + if task.is_summary() { summary_baseline } else { baseline },
     fill: ink_for(words.tone),
   })
+}
+
+// What a flag's white letters are set on, so that they stand out even in black and white.
+pub fn badge(flag: Caption) -> Html {
+  across = Interval { left: flag.left - badge_outset, right: flag.right() + badge_outset }
+  svg.box("badge", across, flag.baseline - 630, 770, late_ink)
 }
 
 // The late part has no outline of its own, which would strike through a label.
@@ -129,4 +142,5 @@ table ink_for(tone: Tone) -> Str {
   :late     => late_ink
   :early    => early_ink
   :progress => progress_ink
+  :flag     => flag_ink
 }

@@ -11,7 +11,7 @@ import ./legend
 import ./marks { Interval, slip_text }
 import ./pages { Band, Layout, Page }
 import ./paper { Paper, axis_tier_height, axis_top, chart_top, margin, row_height }
-import ./plan { Plan }
+import ./plan { Flag, Plan }
 import ./span { Midnight, Span }
 import ./svg { Caption }
 
@@ -161,12 +161,13 @@ fn Chart.heading_words(self, band: Band, page: Page) -> List<Caption> {
   lane = @layout.lanes[band.lane]
   width = @layout.paper.chart_width()
   baseline = row_top(band.first_row) + 1070
-  team = Style.heading.shortened(lane.team, width / 3)
   status = @status(lane)
   remarks = if band.is_continued { "continued · {status}" } else { status }
-  remarks_left = 1500 + Style.heading.width(team)
   signpost = @signpost(band.lane, page.window)
   signpost_left = width - 400 - Style.small.width(signpost)
+  team_room = min(width / 3, signpost_left - Style.plain.width(remarks) - 2300)
+  team = Style.heading.shortened(lane.team, team_room)
+  remarks_left = 1500 + Style.heading.width(team)
   [
     Caption("team", team, :heading, 700, baseline, palette_of(band).dark),
     Caption("status", remarks, :plain, remarks_left, baseline, faint_ink),
@@ -222,8 +223,16 @@ fn Chart.status(self, lane: Lane) -> Text {
 }
 
 fn Chart.standing(self, tasks: [Size]) -> Text {
+  if not @plan.has_progress { return "" }
+
   done = tasks.count(at => @plan.tasks[at].progress() == 100)
-  if done == 0 { "" } else { ", {done} done" }
+  var counts: Text = if done > 0 { ", {done} done" } else { "" }
+  for flag in Flag.all {
+    flagged = tasks.count(at => @plan.tasks[at].flag == flag)
+    if flagged > 0 { counts.add(", {flagged} {flag.words}") }
+  }
+
+  counts
 }
 
 fn Chart.slippage(self, tasks: [Size], total: Str) -> Text {

@@ -44,7 +44,7 @@ pub fn Scale.place_share(self, span: Span, percent: Percent) -> Interval? {
   Interval { left: first * @width / (100 * @full_days), right: last * @width / (100 * @full_days) }
 }
 
-pub type Tone = name | note | late | early | progress
+pub type Tone = name | note | late | early | progress | flag
 
 // A part of a label. `offset` is measured from the label's left end.
 pub data Words { text: Text, style: Style, tone: Tone, offset: Size }
@@ -170,6 +170,8 @@ fn words_for(task: Task, note: Str, is_elsewhere: Bool, chart_width: Size) -> Li
     100 => append(edit tail, "done", :strong, :progress)
     else => append(edit tail, "{task.progress()}%", :strong, :progress)
   }
+
+  if task.flag is some(flag) { append(edit tail, flag.words, :strong, :flag) }
 
   if is_elsewhere {
     start = zone.format("%-d %b %Y", task.current.first_date().start_of_day())

@@ -54,6 +54,21 @@ test "a shadow whose bar is on another page says where it went" {
   expect found.texts() == ["Dig", "+20d", "now starts 11 Apr 1970"]
 }
 
+test "progress and a flag come between the slip and the notes, and outlast the name" {
+  task = Task {
+    about: About { line: 2, name: "W".repeat(200), team: "Site" },
+    children: [],
+    current: days(100, 110),
+    planned: days(80, 90),
+    work: Work.of(days(100, 110), 40),
+    flag: :overdue,
+  }
+
+  found = mark(0, task, "in Ground", scale) else panic("the shadow is in the window")
+  expect found.texts()[0].ends_with("W…") and found.label.width() <= scale.width
+  expect found.texts()[1..] == ["+20d", "40%", "overdue", "now starts 11 Apr 1970", "in Ground"]
+}
+
 test "a name of any length stays on the chart" (
   letters: u8,
   note_letters: u8,

@@ -16,6 +16,7 @@ pub data Item {
   current: Days,
   planned: Days?,
   progress: Int? = none,
+  flag: Text = "",
 }
 
 pub table ProjectKind | tasks: Int | teams: Int | days: Int | percent_with_parent: Int {
@@ -105,8 +106,8 @@ fn cells(days: Days) -> Text {
   "{time.Date.from_day_number(days.0)},{time.Date.from_day_number(days.1 - 1)}"
 }
 
-// Gives each item the team, the dates and the progress that it should be drawn with.
-pub fn settled(given: [Item]) -> List<Item> {
+// Gives each item the team, dates, progress and flag that it should be drawn with.
+pub fn settled(given: [Item], as_of: Int?) -> List<Item> {
   var items = copy given
   for at, item in given {
     if not item.team.is_empty() {
@@ -121,6 +122,7 @@ pub fn settled(given: [Item]) -> List<Item> {
     if outer(children.map(child => child.current)) is some(days) { items[at].current = days }
     if outer(children.filter_map(child => child.planned)) is some(days) { items[at].planned = days }
     if given[at].progress is not none { items[at].progress = progress_below(given, at) }
+    if children.is_empty() and as_of is some(date) { items[at].flag = flag_of(given[at], date) }
     if items[at].team.is_empty() {
       items[at].team = match Set.of(children.map(child => child.team)).size {
         0 => first_spelling("No team", given)
@@ -131,6 +133,16 @@ pub fn settled(given: [Item]) -> List<Item> {
   }
 
   items
+}
+
+fn flag_of(item: Item, date: Int) -> Text {
+  percent = item.progress else return ""
+  (first_day, last_day) = (item.current.0, item.current.1 - 1)
+  match percent {
+    0..=99 if last_day < date => "overdue"
+    0 if first_day < date => "late to start"
+    else => ""
+  }
 }
 
 // Averages the items with no subtasks from `top` down, or all of them if it's none.

@@ -5,8 +5,21 @@ import ./work { Percent, Work }
 // What the file says about a task, apart from its dates.
 pub data About { line: Int, name: Text, team: Text }
 
+// What a task has missed by the status date.
+pub table Flag  | words: Str {
+  overdue       | "overdue"
+  late_to_start | "late to start"
+}
+
 // A task that has children is a summary. They're given by their places in the plan.
-pub data Task { about: About, children: List<Size>, current: Span, planned: Span?, work: Work }
+pub data Task {
+  about: About,
+  children: List<Size>,
+  current: Span,
+  planned: Span?,
+  work: Work,
+  flag: Flag? = none,
+}
 
 // Children come before their summaries, so no work on a plan needs recursion, however deep it is.
 // `has_progress` is whether the file has that column. Without it, every task is at 0.
@@ -58,12 +71,29 @@ pub fn Plan.add_task(
   planned: Span?,
   progress: Percent = 0,
 ) {
-  claim @tasks
-    == old @tasks + [
-      Task { about: old about, children: [], current, planned, work: Work.of(current, progress) },
-    ]
+  claim @tasks.size == old @tasks.size + 1 and (old @tasks).is_prefix_of(@tasks)
+  claim @tasks.last() is some(added)
+    and added.about == old about
+    and added.children == []
+    and added.current == current
+    and added.planned == planned
+    and added.progress() == progress
 
-  @tasks.push(Task { about, children: [], current, planned, work: Work.of(current, progress) })
+  flag = if @has_progress and @as_of is some(day) { flag_on(day, current, progress) } else { none }
+  @tasks.push(Task {
+    about,
+    children: [],
+    current,
+    planned,
+    work: Work.of(current, progress),
+    flag,
+  })
+}
+
+fn flag_on(day: Midnight, current: Span, progress: Percent) -> Flag? {
+  if progress < 100 and current.end <= day { return :overdue }
+  if progress == 0 and current.start < day { return :late_to_start }
+  none
 }
 
 // `own_plan` is only used if none of the children was planned, as when a task is broken down later.

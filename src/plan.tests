@@ -44,3 +44,21 @@ test "the least unfinished work keeps a summary and the project from being done"
   plan.add_summary(called("All"), [0, 1], none)
   expect (plan.tasks[2].progress(), plan.progress()) == (99, 99)
 }
+
+test "a task is flagged from the day after the one that it missed" {
+  (day, progress, expected) = each(
+    (10, 0, none),
+    (11, 0, some(Flag.late_to_start)),
+    (19, 0, some(Flag.late_to_start)),
+    (20, 0, some(Flag.overdue)),
+    (19, 1, none),
+    (20, 99, some(Flag.overdue)),
+    (20, 100, none),
+  )
+  has_progress = each(true, false)
+  var plan = Plan(has_progress, as_of: day)
+  plan.add_task(called("Dig"), days(10, 20), days(0, 5), progress)
+  plan.add_summary(called("Ground"), [0], none)
+  expect plan.tasks[0].flag == if has_progress { expected } else { none }
+  expect plan.tasks[1].flag is none
+}

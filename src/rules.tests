@@ -15,6 +15,7 @@ table ink_of(class: Str) -> Str {
   "late"     => "#b3261e"  // red
   "early"    => "#1b6e3c"  // green
   "progress" => "#173f73"  // navy
+  "flag"     => "#ffffff"  // white
   else       => "#5d6673"  // gray
 }
 
@@ -41,7 +42,7 @@ table usual_days(size: Paper) -> Int {
 
 fn check_chart(given: [Item], size: Paper, across: Int?, as_of: Int? = none) {
   plan = project.read(as_csv(given), as_of).plan
-  items = model.settled(given)
+  items = model.settled(given, as_of)
   whole = outer(items.map(item => item.days())) else panic("there are tasks")
   asked = across.map(count => min(count, whole.1 - whole.0))
   count = asked else min((whole.1 - whole.0).ceil_div(usual_days(size)), items.size.ceil_div(50))
@@ -68,6 +69,7 @@ fn check_chart(given: [Item], size: Paper, across: Int?, as_of: Int? = none) {
       check_shapes(task, items, ruler)
       check_done_edge(task, items, ruler)
       check_label(task, items, ruler)
+      check_badge(task, sheet)
     }
   }
 
@@ -137,6 +139,11 @@ fn status(items: [Item], team: Str) -> Text {
   if late > 0 { text.add(", {late} late, worst +{slips[slips.size - 1]}d") }
   done = counted.count(at => items[at].progress == 100)
   if done > 0 { text.add(", {done} done") }
+  for flag in ["overdue", "late to start"] {
+    flagged = counted.count(at => items[at].flag == flag)
+    if flagged > 0 { text.add(", {flagged} {flag}") }
+  }
+
   text
 }
 
@@ -367,6 +374,16 @@ fn check_done_edge(task: Drawn, items: [Item], ruler: Ruler) {
     and task.shapes[at..].all(shape => shape.class is not "bar" | "overrun")
 }
 
+// A flag's white letters are drawn straight after a dark badge, which touches no other words.
+fn check_badge(task: Drawn, sheet: Printed) {
+  expect task.sides("badge").size == task.sides("flag").size
+  at = task.shapes.find_where(shape => shape.class == "badge") else return
+  (badge, flag) = (task.shapes[at], task.shapes[at + 1])
+  expect badge.fill == ink_of("late") and badge.left < flag.left and flag.right < badge.right
+  expect sheet.words.filter(words => words.touches(badge)) == [flag]
+  expect not sheet.date_line.any(shape => shape.touches(badge))
+}
+
 fn check_label(task: Drawn, items: [Item], ruler: Ruler) {
   item = items[id_of(task)]
   words = task.words()
@@ -386,6 +403,7 @@ fn check_label(task: Drawn, items: [Item], ruler: Ruler) {
     expected.push(("progress", if percent == 100 { "done" } else { "{percent}%" }))
   }
 
+  if not item.flag.is_empty() { expected.push(("flag", item.flag)) }
   if not ruler.shows(item.current) {
     expected.push(("note", "now starts {date_text(item.current.0)}"))
   }
