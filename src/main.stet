@@ -3,6 +3,7 @@ import cli
 import io
 import time
 import ./chart { Chart }
+import ./missed
 import ./output
 import ./pages { Across }
 import ./paper { Paper }
@@ -44,6 +45,7 @@ fn run(options: Options) {
   tasks = found.plan.tasks.size.with_noun("task", "tasks")
   Console.print("{tasks} on {layout.pages.size.with_noun("page", "pages")}")
   if found.plan.has_progress { Console.print("{found.plan.progress()}% done") }
+  for line in missed.lines(found.plan, layout) { Console.print(line) }
 }
 
 fn print_remarks(kind: Str, remarks: [Remark]) {

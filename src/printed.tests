@@ -122,7 +122,7 @@ pub fn read_shape(line: Str) -> Shape? {
     top: y - size,
     bottom: y + size / 4,
     fill,
-    text: try between(line, ">", "<"),
+    text: (try between(line, ">", "<")).replace("&#39;", "'"),
   }
 }
 

@@ -2,6 +2,7 @@
 // that come out are compared with a model that shares no code with the program.
 import time
 import ./chart { Chart }
+import ./missed
 import ./model { Days, Item, ProjectKind, as_csv, outer, random_items }
 import ./pages
 import ./paper { Paper }
@@ -76,6 +77,27 @@ fn check_chart(given: [Item], size: Paper, across: Int?, as_of: Int? = none) {
   for window in windows {
     check_window(sheets.filter(sheet => sheet.start == window.0), window, items)
   }
+
+  expect missed.lines(plan, drawing.layout) == flagged_lines(sheets, items)
+}
+
+// Finds each flagged task's page as a reader would, by looking for its bar on the day it was due.
+fn flagged_lines(sheets: [Printed], items: [Item]) -> List<Text> {
+  var lines = List<(Int, Int, Text)>()
+  for at, item in items {
+    if item.flag.is_empty() { continue }
+    due = if item.flag == "overdue" { item.current.1 - 1 } else { item.current.0 }
+    index = sheets.find_where(
+      sheet => sheet.start <= due < sheet.end
+        and sheet.tasks.any(task => id_of(task) == at and task.shape("bar") is not none)
+    ) else panic("no page has the task's bar on that day")
+    date = time.Date.from_day_number(due)
+    lines.push(
+      (due, item.rank, "{item.flag}: {item.name} ({item.team}), due {date}, page {index + 1}")
+    )
+  }
+
+  lines.sorted().map(line => line.2)
 }
 
 // The pages of one stretch of time have all of its tasks and lanes, and no others.
