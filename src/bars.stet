@@ -39,7 +39,7 @@ const shadow_height = 180
 const tip = 280
 
 // How far a badge stands out from its words. It's much less than the space around a label.
-const badge_outset = 100
+pub const badge_outset = 100
 
 pub fn draw(task: Task, mark: Mark, scale: Scale, top: Int, palette: Palette) -> Html {
   var shapes = List<Html>()

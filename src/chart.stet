@@ -247,7 +247,7 @@ fn Chart.footer(self, index: Size) -> Html {
   left = size.chart_width() - Style.plain.width(number)
   baseline = size.height - margin
   svg.group("footer", [
-    legend.draw(baseline),
+    legend.draw(baseline, @plan),
     svg.text("number", number, :plain, left, baseline, faint_ink),
   ])
 }

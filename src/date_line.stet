@@ -22,6 +22,11 @@ pub fn draw(x: Int, top: Int, bottom: Int, captions: [Caption]) -> Html {
   svg.group("date-line", shapes)
 }
 
+// A short piece of the line, for the key.
+pub fn sample(x: Int, top: Int) -> Html {
+  "{pointer(x, top + 180)}{stroke(x, top + 180, top + 1000)}"
+}
+
 fn is_near(caption: Caption, x: Int) -> Bool {
   not caption.words.is_empty() and caption.left - clearance < x < caption.right() + clearance
 }
@@ -31,7 +36,7 @@ fn pointer(x: Int, top: Int) -> Html {
   svg.triangle("pointer", [(x - 350, top - 180), (x + 350, top - 180), (x, top + 170)], bars.ink)
 }
 
-pub fn stroke(x: Int, top: Int, bottom: Int) -> Html {
+fn stroke(x: Int, top: Int, bottom: Int) -> Html {
   if bottom <= top { return "" }
   across = Interval { left: x - half_width, right: x + half_width }
   svg.box("stroke", across, top, bottom - top, bars.ink)

@@ -25,6 +25,7 @@ pub data Printed {
   frames: List<Shape> = [],
   headings: List<Heading> = [],
   date_line: List<Shape> = [],
+  key: List<Shape> = [],
   words: List<Shape> = [],
   as_of: Text = "",
   number: Text = "",
@@ -68,6 +69,7 @@ pub fn read_page(svg: Str) -> Printed {
       _ if group == "task" => page.tasks[page.tasks.size - 1].shapes.push(shape)
       _ if group == "calendar" => page.calendar.push(shape)
       _ if group == "date-line" => page.date_line.push(shape)
+      _ if group == "legend" => page.key.push(shape)
       "as-of" => page.as_of = shape.text
       "frame" => page.frames.push(shape)
       "band" => page.headings.push(Heading { band: shape })

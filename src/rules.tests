@@ -64,6 +64,7 @@ fn check_chart(given: [Item], size: Paper, across: Int?, as_of: Int? = none) {
     check_calendar(sheet, ruler)
     check_status_date(sheet, ruler, as_of)
     check_headings(sheets, index, items)
+    check_key(sheet, sheets, size)
     check_frames(sheet, items)
     for task in sheet.tasks {
       expect sheet.team_at(name_of(task)) == items[id_of(task)].team
@@ -282,6 +283,31 @@ fn check_status_date(sheet: Printed, ruler: Ruler, as_of: Int?) {
   for y in 7600..lowest by 50 {
     expect (strokes + beside).any(shape => shape.top <= y <= shape.bottom)
   }
+}
+
+// The key has just the new marks that the run uses, between the chart and the paper's edge.
+fn check_key(sheet: Printed, sheets: [Printed], size: Paper) {
+  expect sheet.key_has("done", "") == sheets.any(each => each.chart_has("done", ""))
+  expect sheet.key_has("stroke", "") == sheets.any(each => not each.date_line.is_empty())
+  for flag in ["overdue", "late to start"] {
+    expect sheet.key_has("flag", flag) == sheets.any(each => each.chart_has("flag", flag))
+  }
+
+  for shape in sheet.key {
+    expect 7600 + 1600 * size.rows() < shape.top and shape.bottom <= size.height - 1800
+    expect 0 <= shape.left and shape.right < size.width - 15_000
+    expect sheet.words.all(
+      words => words == shape or shape.class == "badge" or not words.touches(shape)
+    )
+  }
+}
+
+fn Printed.key_has(self, class: Str, text: Str) -> Bool {
+  @key.any(shape => shape.class == class and shape.text == text)
+}
+
+fn Printed.chart_has(self, class: Str, text: Str) -> Bool {
+  @tasks.any(task => task.shape(class)?.text == text)
 }
 
 fn date_text(day: Int) -> Text {
