@@ -6,10 +6,17 @@ the days of slip beside the name. A large project is split across pages, at brea
 few tasks.
 
     stet build
-    tmp/main examples/clinic.csv --out tmp/pages --title "Riverside clinic"
+    tmp/main examples/clinic.csv --out tmp/pages --title "Riverside clinic" --as-of 2027-06-14
 
-That prints `200 tasks on 6 pages`, and saves page-01.svg to page-06.svg in tmp/pages. Open them in
-a browser to print them.
+That saves page-01.svg to page-06.svg in tmp/pages. Open them in a browser to print them. It also
+prints where the work stands:
+
+    200 tasks on 6 pages
+    38% done
+    overdue: Medical gas design (Engineering), due 2027-03-12, page 1
+    ...
+    late to start: Regulator's visit (Clinical), due 2027-05-24, page 3
+    ...
 
 | Option | Meaning |
 |-|-|
@@ -17,22 +24,28 @@ a browser to print them.
 | `--title TEXT` | The heading of every page. |
 | `--paper NAME` | `a4` (the default), `a3`, `letter` or `tabloid`, all landscape. |
 | `--across N` | Divide the project's time among N pages. Lanes take as many pages down as they need. |
+| `--as-of DATE` | The day of the meeting, such as `2027-02-16`. It heads every page, and is ruled down the chart. |
 
 It exits with 1 for mistakes in the file, which it lists by line, and with 2 for any other failure.
 
 ## The file of tasks
 It's CSV in UTF-8, with its columns in any order. Only `name`, `start` and `end` have to be there.
 
-    id,name,team,parent,start,end,planned_start,planned_end
-    1,Groundwork,Site,,,,,
-    2,Dig,,1,2027-01-04,2027-01-15,2027-01-04,2027-01-08
-    3,Pour,,1,2027-01-18,2027-01-29,2027-01-11,2027-01-22
-    4,Inspection,Legal,,2027-02-01,2027-02-01,,
+    id,name,team,parent,start,end,planned_start,planned_end,progress
+    1,Groundwork,Site,,,,,,
+    2,Dig,,1,2027-01-04,2027-01-15,2027-01-04,2027-01-08,100
+    3,Pour,,1,2027-01-18,2027-01-29,2027-01-11,2027-01-22,40%
+    4,Inspection,Legal,,2027-02-01,2027-02-01,,,
 
 - `start` and `end` are the current dates, and both days are included.
 - `planned_start` and `planned_end` are the original ones. Leave them empty for a new task.
 - `parent` is the `id` of the task's summary, which needs no dates of its own.
 - A task with no `team` takes its summary's.
+- `progress` is a whole number from 0 to 100, with or without `%`. Empty means 0, and a summary's is
+  worked out from its subtasks. It's in the label, and the done share of a bar has a dark top edge.
+
+With both `progress` and `--as-of`, an unfinished task that should have ended before that day is
+flagged `overdue`. Any other that should have begun, and is at 0, is `late to start`.
 
 NOTES.md has the smaller rules.
 
