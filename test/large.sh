@@ -17,3 +17,16 @@ for shape in spread crowded chain; do
   named=$(cat "$shape"/* | grep -o '>Job [0-9]*<' | sort -u | wc -l)
   [ "$named" -eq 20000 ] || { echo "$shape: only $named tasks are named"; exit 1; }
 done
+
+# With progress and a date, the 10,000 tasks that should have ended are listed and counted.
+awk 'BEGIN {
+  print "name,start,end,progress"
+  for (i = 1; i <= 20000; i++) printf "Job %d,2027-01-03,2027-01-24,%d\n", i, i % 2 ? 100 : 50
+  print "Last,2027-02-01,2027-02-02,0"
+}' > tasks.csv
+
+"$PROGRAM" tasks.csv --out status --as-of 2027-01-25 > printed
+[ "$(sed -n 2p printed)" = "74% done" ]
+[ "$(grep -c '^overdue: Job [0-9]*[02468] (No team), due 2027-01-24, page' printed)" -eq 10000 ]
+[ "$(wc -l < printed)" -eq 10002 ]
+grep -q ', 10000 done, 10000 overdue<' status/page-001.svg
