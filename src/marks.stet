@@ -92,7 +92,7 @@ pub spec fn Mark.shows(self, task: Task, scale: Scale) -> Bool {
   stands_at(@bar, task.current, scale)
     and stands_at(@shadow, task.planned, scale)
     and gives_name(@words, task.about.name, scale.width)
-    and gives_slip(@words, task.current.end - (task.planned else task.current).end)
+    and gives_status(@words, task)
     and (every part in @words { @label.left + part.end() <= @label.right })
     and @label.right <= scale.width
     and (0 <= @label.left or @label.right - @label.left > scale.width)
@@ -124,19 +124,24 @@ spec fn gives_name(words: [Words], name: Str, chart_width: Int) -> Bool {
     }
 }
 
-// Any slip follows the name, and the rest of the label is notes.
-spec fn gives_slip(words: [Words], days: Int) -> Bool {
-  if days == 0 {
-    return every at in 1..words.size { words[at].tone == :note }
-  }
+// The name is followed by any slip, any progress and any flag, and the rest of the label is notes.
+spec fn gives_status(words: [Words], task: Task) -> Bool {
+  days = task.current.end - (task.planned else task.current).end
+  percent = task.progress()
+  progress_at = if days == 0 { 1 } else { 2 }
+  flag_at = if percent == 0 { progress_at } else { progress_at + 1 }
+  notes_at = if task.flag is none { flag_at } else { flag_at + 1 }
+  (if days > 0 { says(words, 1, :late, "+{days}d") })
+    and (if days < 0 { says(words, 1, :early, "−{-days}d") })
+    and (if 0 < percent < 100 { says(words, progress_at, :progress, "{percent}%") })
+    and (if percent == 100 { says(words, progress_at, :progress, "done") })
+    and (if task.flag is some(:overdue) { says(words, flag_at, :flag, "overdue") })
+    and (if task.flag is some(:late_to_start) { says(words, flag_at, :flag, "late to start") })
+    and every at in notes_at..words.size { words[at].tone == :note }
+}
 
-  slip = words.get(1) else return false
-  (every at in 2..words.size { words[at].tone == :note })
-    and if days > 0 {
-      slip.tone == :late and slip.text == "+{days}d"
-    } else {
-      slip.tone == :early and slip.text == "−{-days}d"
-    }
+spec fn says(words: [Words], at: Int, tone: Tone, text: Str) -> Bool {
+  words.get(at) is some(part) and part.tone == tone and part.text == text
 }
 
 spec fn Words.end(self) -> Int { @offset + @style.width(@text) }
@@ -157,7 +162,7 @@ fn label_start(bar: Interval, width: Size, chart_width: Size) -> Int {
 // The name gets all of the chart's width that the rest of the label leaves.
 fn words_for(task: Task, note: Str, is_elsewhere: Bool, chart_width: Size) -> List<Words> {
   claim gives_name(result, task.about.name, chart_width)
-  claim gives_slip(result, task.current.end - (task.planned else task.current).end)
+  claim gives_status(result, task)
   claim every part in result { part.end() <= result[result.size - 1].end() }
 
   var tail = List<Words>()

@@ -64,7 +64,7 @@ pub fn lay_out(plan: Plan, paper: Paper, across: Across?) -> Layout {
     }
   }
 
-  // Wherever a task is, it's in its team's lane, with its own name, dates and slip.
+  // Wherever a task is, it's in its team's lane, with its own name, dates, slip, progress and flag.
   claim if succeeds {
     every page in result.pages { page.is_true_to(plan.tasks, result.lanes) }
   }
@@ -122,7 +122,7 @@ spec fn Page.is_on(self, windows: [Span], paper: Paper) -> Bool {
   windows.get(@window) == @scale.window and @scale.width == paper.chart_width()
 }
 
-spec fn Page.has_task(self, task: Int) -> Bool {
+pub spec fn Page.has_task(self, task: Int) -> Bool {
   any band in @bands {
     any cell in band.block.cells { cell.mark.task == task }
   }

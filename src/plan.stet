@@ -38,6 +38,51 @@ pub type Plan {
   }
   // Its plan does the same, over the children that were planned.
   claim every task in @tasks { is_plan_rolled_up(task.planned, task.children, @tasks) }
+  // A task weighs its current days, and a summary's work is all of its children's, unrounded.
+  claim every task in @tasks { is_work_rolled_up(task, @tasks) }
+  // A summary is done just when all of its children are.
+  claim every task in @tasks {
+    if task.children.size > 0 {
+      task.work.is_finished() == every child in task.children { @tasks[child].work.is_finished() }
+    }
+  }
+  // Just the tasks that are overdue or late to start are flagged.
+  claim every task in @tasks { is_truly_flagged(task, @has_progress, @as_of) }
+
+spec fn is_work_rolled_up(task: Task, tasks: [Task]) -> Bool {
+  if task.children.size == 0 {
+    return task.work.days == task.current.end - task.current.start
+  }
+
+  (every child in task.children { child < tasks.size })
+    and task.work.days == task.children.sum(child => tasks[child].work.days)
+    and task.work.done == task.children.sum(child => tasks[child].work.done)
+}
+
+spec fn is_truly_flagged(task: Task, has_progress: Bool, as_of: Midnight?) -> Bool {
+  date = as_of else return task.flag is none
+  if not has_progress or task.children.size > 0 { return task.flag is none }
+
+  last_day = task.current.end - 1
+  is_overdue = task.progress() < 100 and last_day < date
+  (task.flag is some(:overdue)) == is_overdue
+    and (task.flag is some(:late_to_start))
+      == (not is_overdue and task.progress() == 0 and task.current.start < date)
+}
+
+// No summary is done while a task below it, at any depth, is unfinished. Each task of `path` is a
+// child of the one before.
+pub proof fn nothing_unfinished_is_hidden(plan: Plan, path: [Size]) {
+  require path.size > 0, every at in path { at < plan.tasks.size }
+  require every step in 1..path.size { plan.tasks[path[step - 1]].children.has(path[step]) }
+  decreases path.size
+
+  claim if plan.tasks[path[0]].progress() == 100 {
+    plan.tasks[path[path.size - 1]].progress() == 100
+  }
+
+  if path.size > 1 { nothing_unfinished_is_hidden(plan, path[..path.size - 1]) }
+}
 
 spec fn is_rolled_up(span: Span, children: [Size], tasks: [Task]) -> Bool {
   (every child in children { child < tasks.size })
@@ -77,7 +122,7 @@ pub fn Plan.add_task(
     and added.children == []
     and added.current == current
     and added.planned == planned
-    and added.progress() == progress
+    and added.work.done == progress * added.work.days
 
   flag = if @has_progress and @as_of is some(day) { flag_on(day, current, progress) } else { none }
   @tasks.push(Task {
@@ -137,6 +182,15 @@ pub fn Task.progress(self) -> Percent { @work.percent() }
 
 // Returns the whole project's progress, as if it were the summary of all its tasks.
 pub fn Plan.progress(self) -> Percent {
+  claim result
+    == @tasks.filter(task => task.children.size == 0).sum(task => task.work.done)
+      / @tasks.filter(task => task.children.size == 0).sum(task => task.work.days)
+
+  // The project is done just when all of its tasks are.
+  claim (result == 100) == every task in @tasks {
+    if task.children.size == 0 { task.progress() == 100 }
+  }
+
   Work.total(@tasks.filter(task => not task.is_summary()).map(task => task.work)).percent()
 }
 

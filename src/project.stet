@@ -46,7 +46,11 @@ spec fn is_faithful(tasks: [Task], rows: [Row], places: [Size]) -> Bool {
 spec fn says_the_same(task: Task, row: Row) -> Bool {
   task.about.line == row.line
     and task.about.name == row.name
-    and if task.children.size == 0 { row.current == task.current and row.planned == task.planned }
+    and if task.children.size == 0 {
+      row.current == task.current
+        and row.planned == task.planned
+        and task.work.done == (row.progress else 0) * task.work.days
+    }
 }
 
 pub fn read(bytes: [u8], as_of: Midnight? = none) -> Project {
@@ -57,6 +61,10 @@ fn from_sheet(found: Sheet, as_of: Midnight?) -> Project {
   // Each row becomes one task, whose children are just the rows that name it as their parent.
   claim if succeeds {
     any places: List<Size> { is_faithful(result.plan.tasks, found.rows, places) }
+  }
+
+  claim if succeeds {
+    result.plan.has_progress == found.has_progress and result.plan.as_of == as_of
   }
 
   rows = found.rows

@@ -13,8 +13,18 @@ pub fn Work.of(span: Span, progress: Percent) -> Work {
 pub fn Work.total(parts: [Work]) -> Work {
   require parts.size > 0
 
+  claim result.days == parts.sum(each => each.days) and result.done == parts.sum(each => each.done)
+  claim result.is_finished() == every each in parts { each.is_finished() }
+
   Work { days: parts.sum(each => each.days), done: parts.sum(each => each.done) }
 }
 
 // Rounding down is what keeps unfinished work from being called done.
-pub fn Work.percent(self) -> Percent { @done / @days }
+pub fn Work.percent(self) -> Percent {
+  claim result * @days <= @done < (result + 1) * @days
+  claim (result == 100) == @is_finished()
+
+  @done / @days
+}
+
+pub spec fn Work.is_finished(self) -> Bool { @done == 100 * @days }
