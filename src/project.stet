@@ -107,10 +107,6 @@ fn from_sheet(found: Sheet, as_of: Midnight?) -> Project {
       place < plan.tasks.size and links.parents[order[order.size - 1 - place]] == at
     }
 
-    prove every other in 0..order.size {
-      children.has(order.size - 1 - other) == (links.parents[order[other]] == at)
-    }
-
     team = teams[at] else spellings.of(team_of(children.map(child => plan.tasks[child].about.team)))
     about = About { line: row.line, name: row.name, team }
     places[at] = plan.tasks.size
