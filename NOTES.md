@@ -35,6 +35,7 @@ None.
 - The done share of a task's bar has a thick, dark top edge. It's a share of the whole bar, from its start, however the pages divide it. A summary's bar has none.
 - `--as-of` puts the date at the head of every page, and a line at the start of that day on the pages that have it. The line breaks off around any words. The date may lie outside the project, and never changes the stretches or breaks.
 - With both the date and the column, a task that isn't a summary is `overdue` if it's under 100 and its current end is before the date. Otherwise it's `late to start` if it's at 0 and its current start is before the date.
+- A flag is in white on a dark red badge.
 - Flagged tasks are printed by the day that they missed and then by line, each with the page that has its bar on that day.
 - A lane's heading adds how many of the tasks that it counts are done, overdue and late to start, leaving out zeros.
 - The key explains the done edge, the line and each flag only if some page of the run has one.

@@ -2,8 +2,8 @@
 
 Draws a project's tasks as SVG pages for printing. Tasks are packed into a lane for each team, and
 subtasks are rolled up under summary bars. The original plan is a thin shadow under each bar, with
-the days of slip beside the name. A large project is split across pages, at breaks that cut through
-few tasks.
+the days of slip beside the name. Given progress figures and a date, it shows what's done and what
+should have been. A large project is split across pages, at breaks that cut through few tasks.
 
     stet build
     tmp/main examples/clinic.csv --out tmp/pages --title "Riverside clinic" --as-of 2027-06-14
@@ -54,11 +54,21 @@ The proofs run from the file's rows to the layout, which gives each task its pag
 place across them. Reading the CSV before that, and writing the SVG after it, are only tested. The
 proofs are about runs that finish, and don't rule out a crash.
 
-- **The file.** Each row becomes one task, with the row's name, and with its dates unless it's a
-  summary. A task's children are just the rows that name it as their parent. Choosing its team, and
-  that a sound file is accepted, are only tested. (`project.from_sheet`)
+- **The file.** Each row becomes one task, with the row's name, and with its dates and progress
+  unless it's a summary. A task's children are just the rows that name it as their parent. Choosing
+  its team, and that a sound file is accepted, are only tested. (`project.from_sheet`)
 - **Summaries.** A summary runs exactly from its earliest child's start to its latest child's end.
   Its planned dates do the same, over the children that have any. (`plan.Plan`)
+- **Progress.** A summary adds up its children's days and done days with no rounding, and its figure
+  is rounded down from those. The project's comes likewise from all the tasks with no subtasks.
+  Neither is at 100 while a task below it, at any depth, is under 100. Printing the project's
+  figure, and marking the done share of a bar, are only tested. (`plan.Plan`, `plan.Plan.progress`,
+  `plan.nothing_unfinished_is_hidden`)
+- **Flags.** Just the tasks that are overdue or late to start are flagged. Every label of a task has
+  its true progress and flag in full, after the slip and before any note. The list has each flagged
+  task once and no other, in order, with the day that it missed and a page that has it on that day.
+  The wording of the list's lines, and the lanes' counts, are only tested. (`plan.Plan`,
+  `pages.lay_out`, `missed.entries`)
 - **Rows.** Two tasks on one row never touch, counting their bars, their shadows and the measured
   width of their labels. Packing loses, repeats and changes no task. No two lanes share a row, and
   none goes past a page's last row. Measuring text, and that those rows fit on the paper, are only
@@ -85,13 +95,16 @@ proofs are about runs that finish, and don't rule out a crash.
 
 ## What's only tested
 Random projects are drawn, with shuffled rows, blank and respelled teams, and with and without
-`--across`. Their SVG is read back and compared with a model that shares no code with the program
-(src/rules.tests):
+`--across`, progress and a status date. Their SVG is read back and compared with a model that shares
+no code with the program (src/rules.tests):
 - each task's lane, name, bar, shadow, red part, arrows, slip, and "in" and "now starts" notes
+- its progress, done edge, flag and line in the printed list
 - that nothing of a task touches another task or leaves the page
 - the frames around each task, and the summary at the head of each
 - the calendar's lines and names, and where the breaks fall
 - the lanes' order, counts and pointers to other pages
+- the status date, and that its line is at its day and crosses no words
+- that the key has just the marks of progress and status that the run uses
 
 Simulated crashes, full disks and simultaneous runs never leave old and new pages mixed. Someone
 else's picture, link or folder that's named like a page stops the run, and is kept. So is a page
