@@ -13,6 +13,8 @@ None.
 7. I never print last week's page among this week's, and never lose a file that the command didn't make.
 8. No summary, nor the project, is shown as done while a task below it is unfinished.
 9. Just the tasks that are overdue or late to start are flagged, and the labels, lane counts and printed list agree.
+10. A summary's shadow and slip come from its own planned dates when the file gives them, and otherwise from its children's.
+11. A summary's planned dates never change a subtask's dates or slip.
 
 ## Other rules
 ### The file
@@ -22,8 +24,9 @@ None.
 - Teams that differ only in case are one team, spelled as it first appears. Turkish İ and ı aren't paired with i and I. Ids have to match exactly.
 - Invisible characters, such as a zero-width space, make no difference to a heading, a date, a progress figure or a team.
 - A task with no team of its own or above it goes in "No team". Such a summary goes with its children if they share a team, and otherwise in "Across teams". If the file has a team of either name, it's the same lane.
-- If the file gives a summary dates that its subtasks contradict, the subtasks win, and a warning names the line.
-- A summary's planned dates are rolled up from the children that have them. Its own are used only if none does.
+- If the file gives a summary current dates that its subtasks contradict, the subtasks win, and a warning names the line.
+- A summary with no planned dates of its own takes the earliest planned start and latest planned end among its children that have any. A child that's a summary passes up the dates of its own shadow.
+- If a direct child is planned to start before its summary's planned start, or to end after its planned end, one warning on the summary's line names the first such child in the file. A child that's a summary is judged by its shadow, and one with no shadow isn't judged.
 - Each bad row is listed with its first mistake, but nothing is read after a misplaced quote. Ids, parents and missing dates are checked once the rows are sound.
 - A file with a mistake, or with no tasks, draws nothing and leaves the folder alone.
 
@@ -44,6 +47,7 @@ None.
 - Slip is the calendar days from the planned end to the current end. The part of a task's bar after its planned end is red.
 - Lanes are in the order that their teams first appear. A lane's heading counts its tasks over the whole project, leaving out summaries unless it has nothing else.
 - A summary and its subtasks in the same team share a frame, up to five frames deep. Any other subtask says "in" and its summary's name.
+- A subtask's shadow or dotted line may reach a stretch that has nothing of its summary. There the summary and its frame are left out, and the subtask says "in" and its name. It stays in any outer frames that the stretch has.
 - A label goes inside its bar, or else after it, before it or across it. A summary's goes above its bar.
 - A label that's wider than the page is cut short with an ellipsis. So are a long title, team or "in" note.
 - A task is also named on a page that has only its shadow, or the dotted line from its shadow to its bar. There it says when it now starts.
@@ -51,7 +55,7 @@ None.
 
 ### Pages
 - Without `--across`, time is divided into stretches of about 32 weeks on A4, in proportion to the width on other paper, but into no more than one stretch for each 50 tasks.
-- `--across` can't be more than the project's days.
+- `--across` can't be more than the project's days, which cover every bar and shadow, including a summary's.
 - A break may move an eighth of a page from the even split. Summaries count among the tasks that it cuts, and a cut shadow or dotted line counts as much as a cut bar. A tie goes to a Monday, and then to the nearest day.
 - All pages have the same scale, so a shorter stretch leaves room at the right.
 - Each page is packed by itself, so rows don't line up when pages are taped side by side.
