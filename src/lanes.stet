@@ -12,9 +12,14 @@ pub const max_nested_frames = 5
 // `tasks` has all of the team's tasks, and `outermost` those that aren't in a summary's frame.
 pub data Lane { team: Text, tasks: List<Size> = [], outermost: List<Size> = [] }
 
-// `members` has, for each task of the plan, the tasks in its frame. `notes` names the summary of
-// each task whose frame doesn't show it.
-pub type Outline { pub readonly lanes: List<Lane>, members: List<List<Size>>, notes: List<Text> }
+// `members` has, for each task of the plan, the tasks in its frame. `notes` names each subtask's
+// parent, for wherever its frame doesn't show that.
+pub type Outline {
+  pub readonly lanes: List<Lane>,
+  members: List<List<Size>>,
+  parents: List<Size?>,
+  notes: List<Text>,
+}
 
 // Whether the mark truly shows one of the team's tasks.
 pub spec fn belongs(mark: Mark, tasks: [Task], team: Str, scale: Scale) -> Bool {
@@ -29,7 +34,7 @@ pub fn Outline.new(plan: Plan) -> Outline {
 
   tasks = plan.tasks
   var hosts = List<Size?>.filled(tasks.size, none), depths = List.filled(tasks.size, 0)
-  var notes = List.filled(tasks.size, Text())
+  var parents = List<Size?>.filled(tasks.size, none), notes = List.filled(tasks.size, Text())
   for at, summary in reverse tasks {
     invariant hosts.size == tasks.size and every member, found in hosts {
       if found is some(host) { can_host(tasks, host, member) }
@@ -45,7 +50,8 @@ pub fn Outline.new(plan: Plan) -> Outline {
         hosts[child] = if depths[at] < max_nested_frames { at } else { hosts[at] }
       }
 
-      if hosts[child] != at { notes[child] = "in {summary.about.name}" }
+      parents[child] = at
+      notes[child] = "in {summary.about.name}"
     }
   }
 
@@ -71,7 +77,7 @@ pub fn Outline.new(plan: Plan) -> Outline {
     if hosts[at] is some(host) { members[host].push(at) } else { lane.outermost.push(at) }
   }
 
-  Outline { lanes: lanes.values(), members, notes }
+  Outline { lanes: lanes.values(), members, parents, notes }
 }
 
 // Returns all that a lane has in the window, in blocks of at most `max_rows` that are ready to
@@ -105,8 +111,15 @@ pub fn Outline.lane_blocks(
 
 // Returns those of `tasks` that are in the window, with their members, in blocks of at most
 // `max_rows` that are ready to pack. A family that's taller is divided, and each part is headed by
-// the summary.
-fn Outline.blocks(self, plan: Plan, tasks: [Size], scale: Scale, max_rows: Int) -> List<Block> {
+// the summary. `host` heads the frame that the blocks will go in.
+fn Outline.blocks(
+  self,
+  plan: Plan,
+  tasks: [Size],
+  scale: Scale,
+  max_rows: Int,
+  host: Size? = none,
+) -> List<Block> {
   proved require are_frames(@members, plan.tasks)
 
   claim has_only(result, tasks, plan.tasks, scale)
@@ -119,8 +132,14 @@ fn Outline.blocks(self, plan: Plan, tasks: [Size], scale: Scale, max_rows: Int) 
     invariant has_all(blocks, tasks[..step], plan.tasks, scale.window)
     invariant has_members(blocks, @members, plan.tasks, scale.window)
 
-    mark = marks.mark(at, plan.tasks[at], @notes[at], scale) else continue
-    members = @blocks(plan, @members[at], scale, max_rows - 1)
+    note: Str = if @parents[at] == host { "" } else { @notes[at] }
+    mark = marks.mark(at, plan.tasks[at], note, scale) else {
+      // A member's shadow may be in a window that has nothing of its summary.
+      blocks.append(@blocks(plan, @members[at], scale, max_rows, host))
+      continue
+    }
+
+    members = @blocks(plan, @members[at], scale, max_rows - 1, at)
     spec before = blocks
     spec inner = members
     blocks.append(headed_by(mark, members, max_rows))

@@ -66,6 +66,12 @@ pub fn with_progress(items: [Item], seed: u64) -> List<Item> {
   })
 }
 
+pub fn without_summary_plans(items: [Item]) -> List<Item> {
+  var cleared = copy items
+  for parent in items.filter_map(item => item.parent) { cleared[parent].planned = none }
+  cleared
+}
+
 // Returns a day within one of some item's start or end, where a flag may change.
 pub fn random_date(items: [Item], seed: u64) -> Int {
   var rng = random.new(seed)
@@ -120,7 +126,7 @@ pub fn settled(given: [Item], as_of: Int?) -> List<Item> {
   for at in reverse 0..items.size {
     children = items.filter(item => item.parent == at)
     if outer(children.map(child => child.current)) is some(days) { items[at].current = days }
-    if outer(children.filter_map(child => child.planned)) is some(days) { items[at].planned = days }
+    items[at].planned = given[at].planned else outer(children.filter_map(child => child.planned))
     if given[at].progress is not none { items[at].progress = progress_below(given, at) }
     if children.is_empty() and as_of is some(date) { items[at].flag = flag_of(given[at], date) }
     if items[at].team.is_empty() {
@@ -166,8 +172,12 @@ fn first_spelling(team: Str, items: [Item]) -> Text {
   alike.min_by(item => item.rank)?.team else team
 }
 
-// Returns the summaries whose frames the item is in, outermost first.
-pub fn hosts(items: [Item], at: Size) -> List<Size> {
+// Returns the summaries whose frames the item is in on a page of these days, outermost first.
+pub fn hosts_in(window: Days, items: [Item], at: Size) -> List<Size> {
+  hosts(items, at).filter(host => items[host].is_in(window))
+}
+
+fn hosts(items: [Item], at: Size) -> List<Size> {
   parent = items[at].parent else return []
   if items[parent].team != items[at].team { return [] }
   (hosts(items, parent) + [parent]).first_items(5)
@@ -182,5 +192,7 @@ pub fn outer(all: [Days]) -> Days? {
 pub fn Item.days(self) -> Days {
   outer([@current, @planned else @current]) else panic("there are two")
 }
+
+pub fn Item.is_in(self, window: Days) -> Bool { @days().0 < window.1 and window.0 < @days().1 }
 
 pub fn Item.slip(self) -> Int { @current.1 - (@planned else @current).1 }

@@ -36,8 +36,6 @@ pub type Plan {
   claim every task in @tasks {
     if task.children.size > 0 { is_rolled_up(task.current, task.children, @tasks) }
   }
-  // Its plan does the same, over the children that were planned.
-  claim every task in @tasks { is_plan_rolled_up(task.planned, task.children, @tasks) }
   // A task weighs its current days, and a summary's work is all of its children's, unrounded.
   claim every task in @tasks { is_work_rolled_up(task, @tasks) }
   // A summary is done just when all of its children are.
@@ -92,9 +90,15 @@ spec fn is_rolled_up(span: Span, children: [Size], tasks: [Task]) -> Bool {
     and (any child in children { tasks[child].current.end == span.end })
 }
 
+// The dates that the task was `given` stand. If there are none, it takes its children's.
+pub spec fn is_truly_planned(task: Task, given: Span?, tasks: [Task]) -> Bool {
+  if given is not none { return task.planned == given }
+  is_plan_rolled_up(task.planned, task.children, tasks)
+}
+
 spec fn is_plan_rolled_up(planned: Span?, children: [Size], tasks: [Task]) -> Bool {
   if any child in children { child >= tasks.size } { return false }
-  if every child in children { tasks[child].planned is none } { return true }
+  if every child in children { tasks[child].planned is none } { return planned is none }
   whole = planned else return false
   (every child in children {
     if tasks[child].planned is some(own) { whole.covers(own) }
@@ -141,15 +145,13 @@ fn flag_on(day: Midnight, current: Span, progress: Percent) -> Flag? {
   none
 }
 
-// `own_plan` is only used if none of the children was planned, as when a task is broken down later.
+// `own_plan` stands whatever the children's plans are, so their shadows may reach outside it.
 pub fn Plan.add_summary(edit self, take about: About, take children: List<Size>, own_plan: Span?) {
   require children.size > 0, children.all(child => child < @tasks.size)
 
   claim @tasks.size == old @tasks.size + 1 and (old @tasks).is_prefix_of(@tasks)
   claim @tasks.last() is some(added) and added.about == old about and added.children == old children
-  claim if every child in old children { (old @tasks)[child].planned is none } {
-    @tasks[old @tasks.size].planned == own_plan
-  }
+  claim is_truly_planned(@tasks[old @tasks.size], own_plan, @tasks)
 
   var current = @tasks[children[0]].current
   for at, child in children {
@@ -158,7 +160,7 @@ pub fn Plan.add_summary(edit self, take about: About, take children: List<Size>,
     current = current.hull(@tasks[child].current)
   }
 
-  planned = hull_of(children.filter_map(child => @tasks[child].planned)) else own_plan
+  planned = own_plan else hull_of(children.filter_map(child => @tasks[child].planned))
   work = Work.total(children.map(child => @tasks[child].work))
   @tasks.push(Task { about, children, current, planned, work })
 }

@@ -6,7 +6,7 @@ test "summaries roll up through every level" {
   var plan = Plan()
   plan.add_task(called("Dig"), days(10, 20), days(8, 15))
   plan.add_task(called("Pour"), days(5, 12), none)
-  plan.add_summary(called("Ground"), [0, 1], days(0, 99))
+  plan.add_summary(called("Ground"), [0, 1], none)
   plan.add_task(called("Roof"), days(30, 40), days(30, 45))
   plan.add_summary(called("House"), [3, 2], none)
 
@@ -21,6 +21,21 @@ test "a summary of new tasks keeps its own plan" {
   plan.add_task(called("Dig"), days(10, 20), none)
   plan.add_summary(called("Ground"), [0], days(0, 14))
   expect plan.tasks[1].slip() == 6
+}
+
+test "a summary's own plan stands, is passed up, and leaves its subtasks alone" {
+  own = each(days(0, 99), days(9, 10), days(50, 60))
+  var plan = Plan()
+  plan.add_task(called("Dig"), days(10, 20), days(8, 15))
+  plan.add_task(called("Pour"), days(5, 12), none)
+  plan.add_summary(called("Ground"), [0, 1], own)
+  plan.add_summary(called("House"), [2], none)
+
+  expect plan.tasks.map(task => task.planned) == [some(days(8, 15)), none, some(own), some(own)]
+  expect plan.tasks.map(task => task.slip())
+    == [some(5), none, some(20 - own.end), some(20 - own.end)]
+  expect plan.tasks[2].current == days(5, 20)
+  expect plan.extent() == days(min(5, own.start), max(20, own.end))
 }
 
 test "progress is weighted by the tasks' own days, and rounded down only at the end" {

@@ -1,6 +1,6 @@
 // Links the rows of a file into a plan: finds each task's parent and team, and adds it.
 import unicode
-import ./plan { About, Plan, Task }
+import ./plan { About, Plan, Task, is_truly_planned }
 import ./sheet { Mistakes, Remark, Row, Sheet }
 import ./span { Midnight, Span }
 
@@ -37,6 +37,7 @@ spec fn is_faithful(tasks: [Task], rows: [Row], places: [Size]) -> Bool {
     and every at, row in rows {
       places[at] < tasks.size
         and says_the_same(tasks[places[at]], row)
+        and is_truly_planned(tasks[places[at]], row.planned, tasks)
         and every other in 0..rows.size {
           tasks[places[at]].children.has(places[other]) == is_child_of(rows[other], row)
         }
@@ -273,10 +274,6 @@ fn overruled_cells(row: Row, summary: Task) -> List<Remark> {
   var warnings = List<Remark>()
   if row.current is some(given) and given != summary.current {
     warnings.push(remark(row, "the summary runs {dates(summary.current)}, as its subtasks do"))
-  }
-
-  if row.planned is some(given) and summary.planned is some(planned) and given != planned {
-    warnings.push(remark(row, "the summary was planned for {dates(planned)}, as its subtasks were"))
   }
 
   if row.progress is some(given) and given != summary.progress() {

@@ -15,7 +15,7 @@ fn teams_in(rows: [Text]) -> List<Text> {
   tasks.sorted_by(task => task.about.line).map(task => task.about.team)
 }
 
-test "a summary's dates give way to its subtasks', wherever they are in the file" {
+test "a summary's current dates give way to its subtasks', wherever they are in the file" {
   project = read("""
     id,name,parent,start,end,planned_start,planned_end
     b,Late,a,2027-02-01,2027-02-10,2027-01-20,2027-01-31
@@ -23,10 +23,8 @@ test "a summary's dates give way to its subtasks', wherever they are in the file
     c,Early,a,2027-01-05,2027-01-06,,
     """)
   expect project.plan.tasks.map(task => task.about.name) == ["Early", "Late", "Phase"]
-  expect lines_of(project.warnings) == [
-    "3: the summary runs 2027-01-05 to 2027-02-10, as its subtasks do",
-    "3: the summary was planned for 2027-01-20 to 2027-01-31, as its subtasks were",
-  ]
+  expect lines_of(project.warnings)
+    == ["3: the summary runs 2027-01-05 to 2027-02-10, as its subtasks do"]
 }
 
 test "a summary's own progress is ignored, with a warning if it's another figure" {

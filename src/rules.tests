@@ -107,7 +107,7 @@ fn check_window(sheets: [Printed], window: Days, items: [Item]) {
   var busy_teams = Set<Text>()
   for at, item in items {
     times = named.count(id => id == at)
-    is_due = item.days().0 < window.1 and window.0 < item.days().1
+    is_due = item.is_in(window)
     is_summary = model.is_summary(items, at)
     expect if not is_due { times == 0 } else if is_summary { times >= 1 } else { times == 1 }
     if is_due { busy_teams.add(item.team) }
@@ -362,7 +362,9 @@ fn check_frames(sheet: Printed, items: [Item]) {
     }
   }
 
-  for at, task in sheet.tasks { expect heads[at] == model.hosts(items, id_of(task)) }
+  for at, task in sheet.tasks {
+    expect heads[at] == model.hosts_in((sheet.start, sheet.end), items, id_of(task))
+  }
 }
 
 fn check_shapes(task: Drawn, items: [Item], ruler: Ruler) {
@@ -456,7 +458,8 @@ fn check_label(task: Drawn, items: [Item], ruler: Ruler) {
     expected.push(("note", "now starts {date_text(item.current.0)}"))
   }
 
-  if item.parent is some(parent) and model.hosts(items, id_of(task)).last() != parent {
+  hosts = model.hosts_in((ruler.start, ruler.end), items, id_of(task))
+  if item.parent is some(parent) and hosts.last() != parent {
     full = "in {items[parent].name}"
     last = words[words.size - 1]
     is_cut_short = last.right - last.left > ruler.width / 5
@@ -484,6 +487,13 @@ test "the printed pages keep every rule" (
 test "every kind of project keeps every rule" {
   set_time_limit(120s)
   check_chart(random_items(each(ProjectKind.all), 1), :a4, each(none, some(3)))
+}
+
+// Most random summaries have planned dates, which leaves few to roll up through many levels.
+test "every kind of project keeps every rule when no summary has planned dates" {
+  set_time_limit(120s)
+  items = model.without_summary_plans(random_items(each(ProjectKind.all), 1))
+  check_chart(items, :a4, each(none, some(3)))
 }
 
 test "pages that show where the work stands keep every rule" (
