@@ -390,6 +390,24 @@ test "a summary passes up the dates of its own shadow" with scenarios {
   })
 }
 
+test "one warning names the first subtask that's planned outside its summary" with scenarios {
+  with_tool(() => {
+    write_planned([
+      "1,Phase,Site,,,,2027-01-04,2027-01-22",
+      "2,Survey,,1,2027-01-04,2027-01-22,2027-01-04,2027-01-22",
+      "3,Dig,,1,2027-01-11,2027-01-29,2027-01-11,2027-01-25",
+      "4,Drain,,1,2027-01-11,2027-01-28,2027-01-11,2027-01-28",
+    ])
+    warning = `the subtask "Dig" is planned outside the summary's plan, 2027-01-04 to 2027-01-22`
+    expect run_command("in -o out") == CommandResult {
+      stdout: "4 tasks on 1 page\n",
+      stderr: "schedule-bars: warning: line 2: {warning}\n",
+    }
+
+    expect labels(1) == ["Dig +4d", "Drain", "Phase +7d", "Survey"]
+  })
+}
+
 test "a subtask's shadow is drawn on pages that have nothing of its summary" with scenarios {
   with_tool(() => {
     write_planned([

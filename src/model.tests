@@ -141,6 +141,18 @@ pub fn settled(given: [Item], as_of: Int?) -> List<Item> {
   items
 }
 
+// Returns the line of each summary that has a child planned outside it, and the first one's name.
+pub fn strays(items: [Item]) -> List<(Int, Text)> {
+  var first_names = Map<Int, Text>()
+  for child in items.sorted_by(item => -item.rank) {
+    summary = items[child.parent else continue]
+    (some(inner), some(own)) = (child.planned, summary.planned) else continue
+    if inner.0 < own.0 or inner.1 > own.1 { first_names[summary.rank + 2] = child.name }
+  }
+
+  first_names.map((line, name) => (line, name)).sorted()
+}
+
 fn flag_of(item: Item, date: Int) -> Text {
   percent = item.progress else return ""
   (first_day, last_day) = (item.current.0, item.current.1 - 1)

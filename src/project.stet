@@ -117,6 +117,7 @@ fn from_sheet(found: Sheet, as_of: Midnight?) -> Project {
     } else {
       plan.add_summary(about, children, row.planned)
       warnings.extend(overruled_cells(row, plan.tasks[places[at]]))
+      warnings.extend(plan_warnings(row, plan.tasks[places[at]], plan.tasks))
     }
   }
 
@@ -283,6 +284,32 @@ fn overruled_cells(row: Row, summary: Task) -> List<Remark> {
   }
 
   warnings
+}
+
+fn plan_warnings(row: Row, summary: Task, tasks: [Task]) -> List<Remark> {
+  own = row.planned else return []
+  child = first_planned_outside(own, summary.children, tasks) else return []
+  name = tasks[child].about.name
+  [remark(row, "the subtask \"{name}\" is planned outside the summary's plan, {dates(own)}")]
+}
+
+// Of the children that are planned to start before `own` or to end after it, returns the first in
+// the file.
+fn first_planned_outside(own: Span, children: [Size], tasks: [Task]) -> Size? {
+  claim (result is none) == every child in children { not strays_from(own, tasks[child]) }
+  claim if result is some(first) {
+    children.has(first) and strays_from(own, tasks[first]) and every child in children {
+      if strays_from(own, tasks[child]) { tasks[first].about.line <= tasks[child].about.line }
+    }
+  }
+
+  children
+    .filter(child => tasks[child].planned is some(planned) and own.hull(planned) != own)
+    .min_by(child => tasks[child].about.line)
+}
+
+spec fn strays_from(own: Span, child: Task) -> Bool {
+  child.planned is some(planned) and (planned.start < own.start or own.end < planned.end)
 }
 
 fn dates(span: Span) -> Text { "{span.first_date()} to {span.last_date()}" }

@@ -10,6 +10,14 @@ fn mistakes_in(rows: [Text]) -> List<Text> {
   []
 }
 
+fn outside(line: Int, name: Str, own: Str) -> Text {
+  "{line}: the subtask \"{name}\" is planned outside the summary's plan, {own}"
+}
+
+fn planning_warnings(rows: [Text]) -> List<Text> {
+  lines_of(read("id,name,parent,start,end,planned_start,planned_end\n" + rows.join("\n")).warnings)
+}
+
 fn teams_in(rows: [Text]) -> List<Text> {
   tasks = read(headings + rows.join("\n")).plan.tasks
   tasks.sorted_by(task => task.about.line).map(task => task.about.team)
@@ -23,8 +31,34 @@ test "a summary's current dates give way to its subtasks', wherever they are in 
     c,Early,a,2027-01-05,2027-01-06,,
     """)
   expect project.plan.tasks.map(task => task.about.name) == ["Early", "Late", "Phase"]
-  expect lines_of(project.warnings)
-    == ["3: the summary runs 2027-01-05 to 2027-02-10, as its subtasks do"]
+  expect lines_of(project.warnings) == [
+    "3: the summary runs 2027-01-05 to 2027-02-10, as its subtasks do",
+    outside(3, "Late", "2027-01-01 to 2027-01-02"),
+  ]
+}
+
+test "a subtask that's planned even a day outside its summary's plan gets a warning" {
+  (planned, is_outside) = each(
+    (",", false),
+    ("2027-02-01,2027-02-10", false),
+    ("2027-02-02,2027-02-09", false),
+    ("2027-01-31,2027-02-10", true),
+    ("2027-02-01,2027-02-11", true),
+    ("0001-01-01,9999-12-31", true),
+    ("2027-03-01,2027-03-01", true),
+  )
+  expect planning_warnings(["1,Phase,,,,2027-02-01,2027-02-10", "2,Dig,1,{days},{planned}"])
+    == if is_outside { [outside(2, "Dig", "2027-02-01 to 2027-02-10")] } else { [] }
+}
+
+test "a child that's a summary is judged by its shadow, and not by what's below it" {
+  (shell, line, name) = each((",", 2, "Shell"), (days, 3, "Frame"))
+  rows: List<Text> = [
+    "1,Build,,,,{days}",
+    "2,Shell,1,,,{shell}",
+    "3,Frame,2,{days},2027-01-04,2027-01-09",
+  ]
+  expect planning_warnings(rows) == [outside(line, name, "2027-01-04 to 2027-01-08")]
 }
 
 test "a summary's own progress is ignored, with a warning if it's another figure" {

@@ -8,6 +8,7 @@ import ./pages
 import ./paper { Paper }
 import ./printed { Drawn, Printed, Shape, read_page }
 import ./project
+import ./sheet { Remark }
 
 const red = "#f6b8b1"
 
@@ -42,8 +43,10 @@ table usual_days(size: Paper) -> Int {
 }
 
 fn check_chart(given: [Item], size: Paper, across: Int?, as_of: Int? = none) {
-  plan = project.read(as_csv(given), as_of).plan
+  project.Project { plan, warnings } = project.read(as_csv(given), as_of)
   items = model.settled(given, as_of)
+  check_plan_warnings(warnings, items)
+
   whole = outer(items.map(item => item.days())) else panic("there are tasks")
   asked = across.map(count => min(count, whole.1 - whole.0))
   count = asked else min((whole.1 - whole.0).ceil_div(usual_days(size)), items.size.ceil_div(50))
@@ -80,6 +83,15 @@ fn check_chart(given: [Item], size: Paper, across: Int?, as_of: Int? = none) {
   }
 
   expect missed.lines(plan, drawing.layout) == flagged_lines(sheets, items)
+}
+
+fn check_plan_warnings(warnings: [Remark], items: [Item]) {
+  found = warnings.filter(warning => warning.message.contains("planned"))
+  strays = model.strays(items)
+  expect found.size == strays.size
+  for at, (line, name) in strays {
+    expect found[at].line == line and found[at].message.contains("\"{name}\"")
+  }
 }
 
 // Finds each flagged task's page as a reader would, by looking for its bar on the day it was due.
