@@ -103,7 +103,7 @@ pub fn Outline.lane_blocks(
   prove every at, task in plan.tasks {
     if task.about.team == @lanes[lane].team and task.is_in(scale.window) { has_task(blocks, at) }
   } by {
-    is_reached(at, @lanes[lane], @members, plan.tasks, scale.window, blocks)
+    is_reached(at, @lanes[lane], @members, plan.tasks)
   }
 
   blocks
@@ -123,14 +123,12 @@ fn Outline.blocks(
   proved require are_frames(@members, plan.tasks)
 
   claim has_only(result, tasks, plan.tasks, scale)
-  claim has_all(result, tasks, plan.tasks, scale.window)
-  claim has_members(result, @members, plan.tasks, scale.window)
+  claim has_all(result, tasks, @members, plan.tasks, scale.window)
 
   var blocks = List<Block>()
   for step, at in tasks {
     invariant has_only(blocks, tasks, plan.tasks, scale)
-    invariant has_all(blocks, tasks[..step], plan.tasks, scale.window)
-    invariant has_members(blocks, @members, plan.tasks, scale.window)
+    invariant has_all(blocks, tasks[..step], @members, plan.tasks, scale.window)
 
     note: Str = if @parents[at] == host { "" } else { @notes[at] }
     mark = marks.mark(at, plan.tasks[at], note, scale) else {

@@ -88,6 +88,10 @@ fn from_sheet(found: Sheet, as_of: Midnight?) -> Project {
     }
 
     invariant every place, task in plan.tasks {
+      is_truly_planned(task, rows[order[order.size - 1 - place]].planned, plan.tasks)
+    }
+
+    invariant every place, task in plan.tasks {
       every other in 0..order.size {
         task.children.has(order.size - 1 - other)
           == (links.parents[order[other]] == order[order.size - 1 - place])

@@ -1,4 +1,4 @@
-// The terms and the lemma that show that a lane has just its team's tasks.
+// The terms and the lemmas that show that a lane has just its team's tasks.
 part of lanes
 
 // Whether every task has a lane for its team, and is either outermost there or in a frame.
@@ -27,12 +27,8 @@ spec fn is_listed(task: Size, lane: Lane, members: [List<Size>]) -> Bool {
   lane.outermost.has(task) or any framed in members { framed.has(task) }
 }
 
-// A frame is only drawn on the pages that its summary is on, so that has to span its members.
 spec fn can_host(tasks: [Task], host: Int, member: Int) -> Bool {
-  0 <= member < host < tasks.size
-    and tasks[host].about.team == tasks[member].about.team
-    and tasks[host].first_midnight() <= tasks[member].first_midnight()
-    and tasks[member].last_midnight() <= tasks[host].last_midnight()
+  0 <= member < host < tasks.size and tasks[host].about.team == tasks[member].about.team
 }
 
 // Whether each mark in the blocks belongs in the same lane as one of the `listed` tasks.
@@ -46,38 +42,56 @@ spec fn has_only(blocks: [Block], listed: [Size], tasks: [Task], scale: Scale) -
   }
 }
 
-// Whether the blocks have each of the `listed` tasks that's in the window.
-spec fn has_all(blocks: [Block], listed: [Size], tasks: [Task], window: Span) -> Bool {
-  every at in listed {
-    if at < tasks.size and tasks[at].is_in(window) { has_task(blocks, at) }
-  }
+// Whether the task is `top`, or is in its frame at any depth.
+spec fn is_within(task: Size, top: Size, members: [List<Size>]) -> Bool {
+  decreases top
+
+  task == top
+    or (top < members.size
+      and any member in members[top] { member < top and is_within(task, member, members) })
 }
 
-// Whether each summary in the blocks has its members there too.
-spec fn has_members(blocks: [Block], members: [List<Size>], tasks: [Task], window: Span) -> Bool {
-  every host, framed in members {
-    if has_task(blocks, host) { has_all(blocks, framed, tasks, window) }
+// Whether the blocks have each task in the window that's within one of those `listed`.
+spec fn has_all(
+  blocks: [Block],
+  listed: [Size],
+  members: [List<Size>],
+  tasks: [Task],
+  window: Span,
+) -> Bool {
+  every top in listed {
+    every at, task in tasks {
+      if is_within(at, top, members) and task.is_in(window) { has_task(blocks, at) }
+    }
   }
 }
 
 // Following a task's frames outward leads to one of its lane's outermost tasks.
-proof fn is_reached(
-  task: Size,
-  lane: Lane,
-  members: [List<Size>],
-  tasks: [Task],
-  window: Span,
-  blocks: [Block],
-) {
+proof fn is_reached(task: Size, lane: Lane, members: [List<Size>], tasks: [Task]) {
   require are_frames(members, tasks), is_lane(lane, members, tasks)
-  require has_all(blocks, lane.outermost, tasks, window),
-    has_members(blocks, members, tasks, window)
-  require task < tasks.size, tasks[task].about.team == lane.team, tasks[task].is_in(window)
+  require task < tasks.size, tasks[task].about.team == lane.team
   decreases tasks.size - task
 
-  claim has_task(blocks, task)
+  claim any top in lane.outermost { is_within(task, top, members) }
 
   if members.find_where(framed => framed.has(task)) is some(host) {
-    is_reached(host, lane, members, tasks, window, blocks)
+    is_reached(host, lane, members, tasks)
+    if lane.outermost.first_where(each => is_within(host, each, members)) is some(top) {
+      member_is_within(task, host, top, members)
+    }
+  }
+}
+
+// A task is within whatever its host is.
+proof fn member_is_within(task: Size, host: Size, top: Size, members: [List<Size>]) {
+  require task < host < members.size, members[host].has(task), is_within(host, top, members)
+  decreases top
+
+  claim is_within(task, top, members)
+
+  if host != top
+      and members[top].first_where(each => each < top and is_within(host, each, members))
+        is some(inner) {
+    member_is_within(task, host, inner, members)
   }
 }
