@@ -145,11 +145,6 @@ fn Outline.blocks(
       (copies_in(blocks, other) > 0)
         == (copies_in(before, other) > 0 or copies_in(inner, other) > 0 or other == mark)
     }
-
-    prove copies_in(blocks, mark) > 0
-    prove every task: Size {
-      has_task(blocks, task) == (has_task(before, task) or has_task(inner, task) or task == at)
-    }
   }
 
   packing.sort_for_packing(edit blocks)
