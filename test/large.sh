@@ -30,3 +30,17 @@ awk 'BEGIN {
 [ "$(grep -c '^overdue: Job [0-9]*[02468] (No team), due 2027-01-24, page' printed)" -eq 10000 ]
 [ "$(wc -l < printed)" -eq 10002 ]
 grep -q ', 10000 done, 10000 overdue<' status/page-001.svg
+
+# Each of 10,000 nested summaries has a subtask whose shadow is alone in the second stretch of time.
+awk 'BEGIN {
+  print "id,name,parent,start,end,planned_start,planned_end"
+  for (i = 1; i <= 10000; i++) {
+    printf "%d,Phase %d,%s,,,2027-01-04,2027-01-10\n", i, i, (i > 1 ? i - 1 : "")
+    printf ",Job %d,%d,2027-01-04,2027-01-10,2027-01-04,2027-02-28\n", i, i
+  }
+}' > tasks.csv
+
+"$PROGRAM" tasks.csv --out strays --across 2 2> warnings
+[ "$(grep -c 'the subtask "Job [0-9]*" is planned outside' warnings)" -eq 10000 ]
+[ "$(wc -l < warnings)" -eq 10000 ]
+[ "$(cat strays/* | grep -o '>Job [0-9]*<' | sort | uniq -c | grep -c '^ *2 ')" -eq 10000 ]
