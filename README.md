@@ -40,6 +40,8 @@ It's CSV in UTF-8, with its columns in any order. Only `name`, `start` and `end`
 - `start` and `end` are the current dates, and both days are included.
 - `planned_start` and `planned_end` are the original ones. Leave them empty for a new task.
 - `parent` is the `id` of the task's summary, which needs no dates of its own.
+- If you give a summary planned dates, its shadow and its slip go by them. Otherwise they go by its
+  subtasks'. A warning names the first direct subtask that's planned outside them.
 - A task with no `team` takes its summary's.
 - `progress` is a whole number from 0 to 100, with or without `%`. Empty means 0, and a summary's is
   worked out from its subtasks. It's in the label, and the done share of a bar has a dark top edge.
@@ -58,7 +60,13 @@ proofs are about runs that finish, and don't rule out a crash.
   unless it's a summary. A task's children are just the rows that name it as their parent. Choosing
   its team, and that a sound file is accepted, are only tested. (`project.from_sheet`)
 - **Summaries.** A summary runs exactly from its earliest child's start to its latest child's end.
-  Its planned dates do the same, over the children that have any. (`plan.Plan`)
+  (`plan.Plan`)
+- **Planned dates.** A task or a summary has just the planned dates that its row gives. A summary
+  with none runs from the earliest planned start to the latest planned end among its children that
+  have any, and has no shadow if none does. So no subtask's dates come from its summary's. Given a
+  summary's dates and children, the child to warn of is the first in the file that's planned outside
+  them, if there is one. Making the warning from that is only tested. (`project.from_sheet`,
+  `project.first_planned_outside`)
 - **Progress.** A summary adds up its children's days and done days with no rounding, and its figure
   is rounded down from those. The project's comes likewise from all the tasks with no subtasks.
   Neither is at 100 while a task below it, at any depth, is under 100. Printing the project's
@@ -99,6 +107,7 @@ Random projects are drawn, with shuffled rows, blank and respelled teams, and wi
 no code with the program (src/rules.tests):
 - each task's lane, name, bar, shadow, red part, arrows, slip, and "in" and "now starts" notes
 - its progress, done edge, flag and line in the printed list
+- each warning of a subtask that's planned outside its summary
 - that nothing of a task touches another task or leaves the page
 - the frames around each task, and the summary at the head of each
 - the calendar's lines and names, and where the breaks fall
