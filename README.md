@@ -52,54 +52,53 @@ flagged `overdue`. Any other that should have begun, and is at 0, is `late to st
 NOTES.md has the smaller rules.
 
 ## What's proved
-The proofs run from the file's rows to the layout, which gives each task its pages, its row and its
-place across them. Reading the CSV before that, and writing the SVG after it, are only tested. The
-proofs are about runs that finish, and don't rule out a crash.
+The proofs start from the file's rows, and end at the layout: which pages a task is on, its row, and
+its place along that row. What comes before and after is only tested: reading the CSV and the
+options, drawing the SVG, and printing the figures, warnings and list. So is measuring text, which
+the rules about labels rely on. The proofs don't rule out a crash.
 
-- **The file.** Each row becomes one task, with the row's name, and with its dates and progress
-  unless it's a summary. A task's children are just the rows that name it as their parent. Choosing
-  its team, and that a sound file is accepted, are only tested. (`project.from_sheet`)
+- **The file.** Each row becomes one task with that row's name. Unless it's a summary, it has the
+  row's dates and progress too. A summary's children are just the rows that name it as their parent.
+  Choosing a task's team, and accepting every sound file, are only tested. (`project.from_sheet`)
 - **Summaries.** A summary runs exactly from its earliest child's start to its latest child's end.
   (`plan.Plan`)
-- **Planned dates.** A task or a summary has just the planned dates that its row gives. A summary
-  with none runs from the earliest planned start to the latest planned end among its children that
-  have any, and has no shadow if none does. So no subtask's dates come from its summary's. Given a
-  summary's dates and children, the child to warn of is the first in the file that's planned outside
-  them, if there is one. Making the warning from that is only tested. (`project.from_sheet`,
-  `project.first_planned_outside`)
-- **Progress.** A summary adds up its children's days and done days with no rounding, and its figure
-  is rounded down from those. The project's comes likewise from all the tasks with no subtasks.
-  Neither is at 100 while a task below it, at any depth, is under 100. Printing the project's
-  figure, and marking the done share of a bar, are only tested. (`plan.Plan`, `plan.Plan.progress`,
+- **Planned dates.** The planned dates on a row stand, even a summary's, and are never passed down
+  to a subtask. A summary with none runs its shadow from its children's earliest planned start to
+  their latest planned end, or has no shadow if they have none. The search for the first subtask
+  that's planned outside its summary is proved, but that a warning follows is only tested.
+  (`project.from_sheet`, `project.first_planned_outside`)
+- **Progress.** A summary's progress is the average over the tasks below it that have no subtasks,
+  weighted by their days, and rounded down only at the end. So is the project's. Neither is at 100
+  while any task below it is unfinished. (`plan.Plan`, `plan.Plan.progress`, `work.Work.percent`,
   `plan.nothing_unfinished_is_hidden`)
-- **Flags.** Just the tasks that are overdue or late to start are flagged. Every label of a task has
-  its true progress and flag in full, after the slip and before any note. The list has each flagged
-  task once and no other, in order, with the day that it missed and a page that has it on that day.
-  The wording of the list's lines, and the lanes' counts, are only tested. (`plan.Plan`,
-  `pages.lay_out`, `missed.entries`)
-- **Rows.** Two tasks on one row never touch, counting their bars, their shadows and the measured
-  width of their labels. Packing loses, repeats and changes no task. No two lanes share a row, and
-  none goes past a page's last row. Measuring text, and that those rows fit on the paper, are only
-  tested. (`packing.Block`, `packing.fill`, `pages.lay_out`)
+- **Flags.** Just the tasks that are overdue or late to start are flagged. The list has each of them
+  once and no other task, with the day that it missed and a page that shows it on that day. It's in
+  order of those days. The counts in the lanes' headings are only tested. (`plan.Plan`,
+  `missed.entries`)
+- **Rows.** Two tasks on one row never touch, counting their bars, shadows and labels. No two lanes
+  share a row, and none goes past a page's last row. That the last row is on the paper, that few
+  rows are used, and that a frame holds the right tasks, are only tested. (`packing.Block`,
+  `packing.nothing_is_overprinted`, `pages.lay_out`)
 - **No task is left off, and a cut task is named on both pages.** For each day of a task's bar or
-  shadow, some page with that day has the task. Wherever a task is, it's in its team's lane, and its
-  label begins with its whole name, unless that would make the label wider than the chart. Then the
-  name ends with an ellipsis. How much of it is kept, and that only a summary is ever repeated in
-  one stretch of time, are only tested. (`pages.lay_out`)
-- **Dates and slip.** All pages have one scale, at which the longest stretch of time fills the
-  chart. Every bar and shadow is placed at its own dates on it, and the slip in a label is the true
-  number of days. A task's late days are just those after its planned end. Painting them red, the
-  dotted line from a shadow to its bar, and that the calendar agrees with the scale, are only
-  tested. (`pages.lay_out`, `plan.Task.overrun`)
+  shadow, a page with that day has the task, in its team's lane. That only a summary is repeated in
+  a stretch of time, and that a team has just one lane, are only tested. (`pages.lay_out`)
+- **Labels.** A label begins with the task's whole name. If that would make it wider than the chart,
+  the name ends with an ellipsis instead. Then come the task's true slip, progress and flag, which
+  are never shortened. How much of a long name is kept, and the "in" and "now starts" notes, are only
+  tested. (`pages.lay_out`)
+- **Dates.** All pages have one scale, at which the longest stretch of time fills the chart. Every
+  bar and shadow is placed at its own dates on that scale. A task's late days are just those after
+  its planned end. Placing the red part, the done edge, the dotted line, the calendar and the status
+  date's line is only tested. (`pages.lay_out`, `plan.Task.overrun`)
 - **Breaks.** The stretches of time cover the project, with no day missed or repeated. Each break is
-  within an eighth of a page of an even split, and no other such day cuts fewer of the project's
-  tasks. A task or a summary counts as cut if the break passes through its bar, its shadow or the
-  dotted line between them. The number of stretches, and how a tie is settled, are only tested.
+  within an eighth of a page of an even split, and no other day in that range cuts fewer tasks. A
+  task or a summary counts as cut if the break passes through its bar, its shadow or the dotted line
+  between them. The number of stretches, and how a tie is settled, are only tested.
   (`pages.lay_out`)
-- **Files.** A file is only removed after it has been read, and began with the tag that names this
-  command as its maker. That it also has the name that the command gave it is only tested. Pages are
-  only saved by a call that refuses to overwrite. Another program could still replace a page in the
-  instant between that read and the removal. (`output.save`)
+- **Files.** Saving a page never overwrites a file. A file is only removed if it was read, and began
+  with the tag that this command puts on its pages. A page that you've edited, or another project's,
+  has that tag too. That a renamed page is kept is only tested. A file that another program puts in
+  a page's place during a run can still be lost. (`output.save`)
 
 ## What's only tested
 Random projects are drawn, with shuffled rows, blank and respelled teams, and with and without
