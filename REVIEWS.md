@@ -58,3 +58,56 @@ Each of these was seen. None is counted as a bug, since an owner could fairly wa
 - **Should a last row with no line end get a warning?** A file that's cut short in its last cell is
   accepted, so a progress of `100` reads as `10`, and the task is flagged overdue.
 - **Should "İnşaat" and "inşaat" be one team?** They get a lane each, with no warning.
+
+## 2027-01-07, a second look, at 8abc917
+One small bug, in which folders `--out` accepts. No wrong chart, wrong figure, lost file or panic
+was found. The code hasn't changed since the review above, so its bugs and questions still stand.
+
+### What was tried
+- 600 random projects with no planned dates on a summary, against the build from before the last
+  ticket (28b24bd). The pages, the printed lines and the warnings were the same, byte for byte.
+- Those and 600 with such dates, many with lanes and frames taller than a page. No task or lane was
+  on a page twice, only summaries were repeated in a stretch, and no spare page was blank. Every
+  "continued" and "on page N" was right. Another time zone and locale changed nothing.
+- 27 ways to name the folder, file names that aren't UTF-8, and empty, repeated and huge options.
+- Stray quotes, unnamed columns, invisible characters in ids, and headings repeated among the rows.
+- Sheets padded to 16,384 columns or a million rows, 20,000 teams, 20,000 bad rows, and 5,000 tasks
+  that every break cuts. They took 4 s at most.
+- A pipe that stalled for 75 s, and a folder that was locked for 70 s. Both runs waited and finished.
+- Pages in Chromium: the sample in gray, Hebrew, Arabic, Cyrillic, Greek, Vietnamese and emoji, and
+  a calendar of four and a half years.
+
+### Bugs
+1. **A folder whose path ends in `/.` is refused.**
+
+       tmp/main examples/clinic.csv --out "$PWD/."
+
+   It should save the pages, as `--out .` and `--out "$PWD"` do, since that's the same folder. A
+   script gets such a path from `"$PWD/$(dirname tasks.csv)"`. It exits with 2, and says `"(an invalid
+   path, such as one with a name that's empty, . or .., or contains a slash)": the path or the
+   operation is invalid`, which names neither the option nor the folder. So does `--out pages/.`.
+   The old pages are left as they were.
+
+### For the owner to decide
+Each of these was seen. None is counted as a bug, since an owner could fairly want it.
+- **Should a cell that swallows whole rows get a warning?** In a file that's typed by hand, two ditto
+  marks make one quoted cell of all that's between them. That's sound CSV, but here the unfinished
+  Cure is lost, and so is Roof. With `--as-of 2027-02-01` it prints `2 tasks on 1 page` and
+  `100% done`, flags nothing, and warns only that "notes" isn't used.
+
+      name,start,end,progress,notes
+      Dig,2027-01-04,2027-01-15,100,Ask Bob
+      Pour,2027-01-04,2027-01-15,100,"
+      Cure,2027-01-04,2027-01-15,0,
+      Roof,2027-01-04,2027-01-15,100,"
+
+- **Should a filled column with no heading get a warning?** Under `name,start,end,,`, planned dates in
+  the last two cells are dropped without a word, so no slip is shown. NOTES.md says "An unknown
+  column gets a warning", and makes no exception for these.
+- **Should the printed list name a task's summary?** If South wing and East wing each have an overdue
+  Inspection, it can print `overdue: Inspection (Site), due 2027-01-15, page 1` twice, with nothing to
+  tell them from each other, or from North wing's finished one.
+- **Should the late part of a bar stand out in black and white?** In gray it's only a shade darker
+  than the rest, and the key's two boxes look nearly alike. The slip, flags and done edge stay clear.
+- **Should every month be named?** From 2027-01-04 to 2030-12-31 on one A4 page, the calendar names
+  every month but three of the Februaries, which are a little too narrow for the word.
