@@ -440,3 +440,57 @@ test "whatever fails, old and new pages are never mixed, and the next run mends 
     expect page(1) is not none and page(2) is none and page(3) is none
   })
 }
+
+fn warning(line: Int, message: Str) -> Text { "schedule-bars: warning: line {line}: {message}\n" }
+
+const swallowed = "a quoted cell runs over several lines, and may have swallowed tasks"
+
+test "ditto marks that swallow tasks get a warning" with scenarios {
+  with_tool(() => {
+    write_file(
+      "in",
+      """
+        name,start,end,progress,notes
+        Dig,2027-01-04,2027-01-15,100,Ask Bob
+        Pour,2027-01-04,2027-01-15,100,"
+        Cure,2027-01-04,2027-01-15,0,
+        Roof,2027-01-04,2027-01-15,100,"\n
+        """,
+    )
+    expect run_command("in -o out --as-of 2027-02-01") == CommandResult {
+      stdout: "2 tasks on 1 page\n100% done\n",
+      stderr: warning(1, `the column "notes" isn't used`) + warning(3, swallowed),
+    }
+  })
+}
+
+test "ditto marks get a warning in a column that's used, and between semicolons" with scenarios {
+  with_tool(() => {
+    write_file(
+      "in",
+      """
+        name;team;start;end
+        Dig;Site;2027-01-04;2027-01-15
+        Pour;";2027-01-04;2027-01-15
+        Cure;";2027-01-04;2027-01-15\n
+        """,
+    )
+    expect run_command("in -o out")
+      == CommandResult { stdout: "2 tasks on 1 page\n", stderr: warning(3, swallowed) }
+  })
+}
+
+test "ordinary quoted cells and empty columns get no warning" with scenarios {
+  with_tool(() => {
+    write_file(
+      "in",
+      """
+        name,start,end,,
+        "Dig, shore, drain,
+        and pour",2027-01-04,2027-01-15,,
+        "Cut, bend, tie, lift, and fix",2027-01-04,2027-01-15, ,\n
+        """,
+    )
+    expect run_command("in -o out") == CommandResult { stdout: "2 tasks on 1 page\n" }
+  })
+}
