@@ -208,3 +208,46 @@ test "any other progress is a mistake" {
   expect mistakes_in(with_progress(cell))
     == ["2: progress \"{cell}\" isn't a whole number from 0 to 100"]
 }
+
+const swallowed = "a quoted cell runs over several lines, and may have swallowed tasks"
+
+test "wherever ditto marks are typed, each task is read, or the row that swallowed it has a warning" (
+  seed: u64,
+) {
+  var rng = random.new(seed)
+  for _ in 0..200 {
+    var columns: List<(Text, Text)> = [("name", "Dig"), ("start", ""), ("end", ""), ("team", "A")]
+    for _ in 0..rng.below(4) { columns.push(("notes", ["", "soon"][rng.below(2)])) }
+    rng.shuffle(edit columns)
+
+    separator = [",", ";", "\t", "|"][rng.below(4)]
+    var lines = List.filled(1, columns.map(column => column.0).join(separator))
+    for _ in 0..2 + rng.below(3) {
+      cells: List<Text> = columns.map(column => if rng.below(5) == 0 { "\"" } else { column.1 })
+      lines.push(cells.join(separator))
+    }
+
+    sheet = read(lines.join(["\n", "\r\n"][rng.below(2)])) catch _ { continue }
+    for line in 2..=lines.size {
+      row = sheet.rows.last_where(each => each.line <= line) else panic("the first row is read")
+      expect row.line == line or sheet.warnings.has(Remark { line: row.line, message: swallowed })
+    }
+  }
+}
+
+test "a cell gets a warning just if it has a line break and as many separators as the headings" {
+  separator = each(",", ";", "\t", "|")
+  line_break = each("", "\n", "\r\n", "\r")
+  count = each(3, 4, 5)
+  other = if separator == "," { ";" } else { "," }
+  cell = "\"{each("", "a")}{separator.repeat(count)}{line_break}b{other.repeat(5)}\""
+
+  // The separator that's quoted in a heading doesn't count, so the headings have four.
+  headings: List<Text> = ["name", "start", "end", "team", quoted("a{separator}b", separator)]
+  var cells: List<Text> = ["Dig", "", "", "", ""]
+  for at in each([0, 0], [3, 3], [4, 4], [0, 4]) { cells[at] = cell }
+
+  sheet = read("{headings.join(separator)}\n\n{cells.join(separator)}")
+  expect sheet.warnings[1..]
+    == if line_break != "" and count >= 4 { [Remark { line: 3, message: swallowed }] } else { [] }
+}
