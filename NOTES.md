@@ -15,12 +15,14 @@ None.
 9. Just the tasks that are overdue or late to start are flagged, and the labels, lane counts and printed list agree.
 10. A summary's shadow and slip come from its own planned dates when the file gives them, and otherwise from its children's.
 11. A summary's planned dates never change a subtask's dates or slip.
+12. Ditto marks never swallow a task without a warning or a refusal.
 
 ## Other rules
 ### The file
 - Headings may be in any case, with spaces for underscores. An unknown column gets a warning, and only a known one is a mistake if it's repeated.
 - Cells may be separated by commas, semicolons, tabs or bars. Empty rows are skipped, even above the headings. Every other row needs a cell for each heading.
 - Line breaks and runs of spaces in a cell become one space.
+- For the warning of swallowed tasks, a line break is LF or CR, and a separator that's quoted inside a heading isn't one of the heading row's.
 - Teams that differ only in case are one team, spelled as it first appears. Turkish İ and ı aren't paired with i and I. Ids have to match exactly.
 - Invisible characters, such as a zero-width space, make no difference to a heading, a date, a progress figure or a team.
 - A task with no team of its own or above it goes in "No team". Such a summary goes with its children if they share a team, and otherwise in "Across teams". If the file has a team of either name, it's the same lane.

@@ -49,6 +49,11 @@ It's CSV in UTF-8, with its columns in any order. Only `name`, `start` and `end`
 With both `progress` and `--as-of`, an unfinished task that should have ended before that day is
 flagged `overdue`. Any other that should have begun, and is at 0, is `late to start`.
 
+Don't type ditto marks (`"`), since CSV reads all that's between two of them as one cell. If a cell
+below the headings holds a line break, and at least as many of the file's separators as the heading
+row has, its row gets the warning `a quoted cell runs over several lines, and may have swallowed
+tasks`. That goes for any column, used or not. A long note can set it off, and the run still succeeds.
+
 NOTES.md has the smaller rules.
 
 ## What's proved

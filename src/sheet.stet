@@ -44,6 +44,7 @@ data Headings { line: Int, names: List<Text> }
 data Cells { line: Int, headings: [Text], texts: [Text] }
 
 const separators: List<csv.Separator> = [',', ';', '\t', '|']
+const line_breaks = ascii_set("\r\n")
 
 // Fails with the first mistake of every row that has one, so that they can all be mended at once.
 pub fn read(bytes: [u8]) -> Sheet {
@@ -64,13 +65,14 @@ fn not_utf8(bytes: [u8]) -> Mistakes {
 }
 
 fn read_text(text: Str) -> Sheet {
-  var reader = csv.reader(text, separator_of(text))
+  separator = separator_of(text)
+  var reader = csv.reader(text, separator)
   headings = read_headings(edit reader)
-  warnings = check_headings(headings)
+  var warnings = check_headings(headings)
 
   var rows = List<Row>(), mistakes = List<Remark>()
   loop {
-    has_row = next_filled_row(edit reader) catch e {
+    has_row = reader.next() catch e {
       // There's no telling where the next row begins.
       mistakes.push(not_csv(e))
       break
@@ -78,6 +80,12 @@ fn read_text(text: Str) -> Sheet {
 
     if not has_row { break }
     cells = Cells { line: reader.line, headings: headings.names, texts: reader.row }
+    if cells.fit_headings() and may_have_swallowed_tasks(cells, separator) {
+      message = "a quoted cell runs over several lines, and may have swallowed tasks"
+      warnings.push(Remark { line: cells.line, message })
+    }
+
+    if is_empty_row(cells.texts) { continue }
     row = read_row(cells) catch Mistakes(found) {
       mistakes.extend(found.remarks)
       continue
@@ -104,11 +112,13 @@ fn separator_of(text: Str) -> csv.Separator {
 
 fn next_filled_row(edit reader: csv.Reader) -> Bool {
   while reader.next() {
-    if reader.row.any(cell => not tidy(cell).is_empty()) { return true }
+    if not is_empty_row(reader.row) { return true }
   }
 
   false
 }
+
+fn is_empty_row(texts: [Text]) -> Bool { texts.all(text => tidy(text).is_empty()) }
 
 fn read_headings(edit reader: csv.Reader) -> Headings {
   if not next_filled_row(edit reader) { return Headings { line: 1, names: [] } }
@@ -140,8 +150,16 @@ fn check_headings(headings: Headings) -> List<Remark> {
     .map(name => Remark { line, message: "the column \"{name}\" isn't used" })
 }
 
+// Two ditto marks (") are sound CSV for one cell that holds all that's between them.
+fn may_have_swallowed_tasks(cells: Cells, separator: csv.Separator) -> Bool {
+  cells.texts.any(text => {
+    text.find_in(line_breaks) is not none
+      and text.bytes.count(byte => byte == separator) >= cells.headings.size - 1
+  })
+}
+
 fn read_row(cells: Cells) -> Row {
-  if cells.texts.size != cells.headings.size {
+  if not cells.fit_headings() {
     fail mistake(cells.line, "a row has a different number of cells than the header")
   }
 
@@ -186,6 +204,8 @@ fn read_progress(cells: Cells) -> Percent? {
   if text.trim_suffix("%").parse_digits(10) is some(number) and number <= 100 { return number }
   fail mistake(cells.line, "progress \"{text}\" isn't a whole number from 0 to 100")
 }
+
+fn Cells.fit_headings(self) -> Bool { @texts.size == @headings.size }
 
 // A column that's left out reads as empty.
 fn Cells.get(self, column: Column) -> Text {

@@ -229,6 +229,8 @@ test "wherever ditto marks are typed, each task is read, or the row that swallow
 
     sheet = read(lines.join(["\n", "\r\n"][rng.below(2)])) catch _ { continue }
     for line in 2..=lines.size {
+      // A line of nothing but ditto marks has no task, and between tabs it's an empty row.
+      if not lines[line - 1].bytes.any(byte => byte.is_letter()) { continue }
       row = sheet.rows.last_where(each => each.line <= line) else panic("the first row is read")
       expect row.line == line or sheet.warnings.has(Remark { line: row.line, message: swallowed })
     }
@@ -250,4 +252,13 @@ test "a cell gets a warning just if it has a line break and as many separators a
   sheet = read("{headings.join(separator)}\n\n{cells.join(separator)}")
   expect sheet.warnings[1..]
     == if line_break != "" and count >= 4 { [Remark { line: 3, message: swallowed }] } else { [] }
+}
+
+test "ditto marks with only tabs between them make an empty row, which can still get the warning" {
+  on_one_line = read("name\tstart\tend\n\"\t\t\"\nDig\t\t")
+  expect on_one_line.rows == [Row { line: 3, name: "Dig" }] and on_one_line.warnings.is_empty()
+
+  on_two_lines = read("name\tstart\tend\n\"\t\t\n\"\t\t\nDig\t\t")
+  expect on_two_lines.rows == [Row { line: 4, name: "Dig" }]
+  expect on_two_lines.warnings == [Remark { line: 2, message: swallowed }]
 }
