@@ -1,7 +1,8 @@
 # Notes
 
 ## Open questions
-None.
+- **Should several ditto marks on a row get the warning of swallowed tasks?** They can share the lost row's separators among several cells, so that no one cell meets the ticket's rule. Under `name,start,end,a,b,c`, a row that ends in `x,",y` swallows a next row that ends in `",","`. Rule 12 was kept, so such cells are also counted together, as README.md says.
+- **Should ditto marks get it when a row that they join is also short of a cell?** Under `name,start,end,progress,notes`, `Pour,2027-01-04,2027-01-15,100,"` swallows a next row `Cure,2027-01-04,2027-01-15,"`. That cell has fewer separators than the ticket's rule asks for, as an ordinary note may, so there's no warning, despite rule 12.
 
 ## Rules that must always hold
 1. Two tasks share a row only if neither their bars nor their labels touch, counting every word of the labels.

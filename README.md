@@ -52,7 +52,9 @@ flagged `overdue`. Any other that should have begun, and is at 0, is `late to st
 Don't type ditto marks (`"`), since CSV reads all that's between two of them as one cell. If a cell
 below the headings holds a line break, and at least as many of the file's separators as the heading
 row has, its row gets the warning `a quoted cell runs over several lines, and may have swallowed
-tasks`. That goes for any column, used or not. A long note can set it off, and the run still succeeds.
+tasks`. That goes for any column, used or not. A long note can set it off, and the run still
+succeeds. A row's cells that both begin and end with a separator or a line break, as those between
+ditto marks do, are also counted together as one cell.
 
 NOTES.md has the smaller rules.
 

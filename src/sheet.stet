@@ -150,12 +150,24 @@ fn check_headings(headings: Headings) -> List<Remark> {
     .map(name => Remark { line, message: "the column \"{name}\" isn't used" })
 }
 
-// Two ditto marks (") are sound CSV for one cell that holds all that's between them.
+// Two ditto marks (") are sound CSV for one cell that holds all that's between them. More of them
+// can share a row's separators among several cells, so those cells are also judged together.
 fn may_have_swallowed_tasks(cells: Cells, separator: csv.Separator) -> Bool {
-  cells.texts.any(text => {
-    text.find_in(line_breaks) is not none
-      and text.bytes.count(byte => byte == separator) >= cells.headings.size - 1
-  })
+  together = cells.texts.filter(text => could_be_between_dittos(text, separator)).join("")
+  could_hold_a_row(together, separator, cells.headings.size)
+    or cells.texts.any(text => could_hold_a_row(text, separator, cells.headings.size))
+}
+
+fn could_hold_a_row(text: Str, separator: csv.Separator, columns: Size) -> Bool {
+  text.find_in(line_breaks) is not none
+    and text.bytes.count(byte => byte == separator) >= columns - 1
+}
+
+// A ditto mark is all of its cell, so a separator or a line break comes next to it.
+fn could_be_between_dittos(text: Str, separator: csv.Separator) -> Bool {
+  bytes = text.trim_chars(" ").bytes
+  not bytes.is_empty()
+    and [bytes[0], bytes[bytes.size - 1]].all(byte => byte == separator or line_breaks.has(byte))
 }
 
 fn read_row(cells: Cells) -> Row {

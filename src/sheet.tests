@@ -262,3 +262,14 @@ test "ditto marks with only tabs between them make an empty row, which can still
   expect on_two_lines.rows == [Row { line: 4, name: "Dig" }]
   expect on_two_lines.warnings == [Remark { line: 2, message: swallowed }]
 }
+
+test "cells are only counted together if they could all be between ditto marks" {
+  (cells, is_warned) = each(
+    ("x,\",y\nCure,,,\",\",\"", true),
+    ("x,\" ,y\nCure,,, \",\" , \"", true),
+    ("x,\",y\nCure,,,\",\"a, b\"", false),
+    ("\"a, b, c\",\"d, e,\nf, g\",\"h, i\"", false),
+  )
+  warnings = read("name,start,end,a,b,c\nPour,,,{cells}").warnings
+  expect warnings.has(Remark { line: 2, message: swallowed }) == is_warned
+}
