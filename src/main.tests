@@ -494,3 +494,14 @@ test "ordinary quoted cells and empty columns get no warning" with scenarios {
     expect run_command("in -o out") == CommandResult { stdout: "2 tasks on 1 page\n" }
   })
 }
+
+test "each filled column with no heading gets a warning" with scenarios {
+  with_tool(() => {
+    write_file("in", "name,start,end,,\nDig,2027-01-04,2027-01-15,2027-01-04,2027-01-08\n")
+    expect run_command("in -o out") == CommandResult {
+      stdout: "1 task on 1 page\n",
+      stderr: warning(1, "column 4 has no heading, and isn't used")
+        + warning(1, "column 5 has no heading, and isn't used"),
+    }
+  })
+}
