@@ -273,3 +273,37 @@ test "cells are only counted together if they could all be between ditto marks" 
   warnings = read("name,start,end,a,b,c\nPour,,,{cells}").warnings
   expect warnings.has(Remark { line: 2, message: swallowed }) == is_warned
 }
+
+// A column that the command doesn't use, with its cells in two rows.
+table Extra   | heading: Str     | first: Str | second: Str        | is_filled: Bool {
+  named       | "cost"           | "9"        | "9"                | true
+  named_empty | "cost"           | ""         | ""                 | false
+  empty       | ""               | ""         | ""                 | false
+  invisible   | ""               | " \u{a0}"  | "\"\u{200b}\n\t\"" | false
+  filled      | ""               | "9"        | "9"                | true
+  only_first  | " "              | "0"        | ""                 | true
+  only_second | "\u{200b}\u{a0}" | ""         | "-"                | true
+}
+
+test "each column is used, empty or warned of, from left to right" (extras: List<(Extra, u8)>) {
+  var columns: List<Extra?> = [none, none, none]
+  for (extra, place) in extras { columns.insert(Int(place) % (columns.size + 1), extra) }
+
+  var used: List<Text> = ["end", "start", "name"], expected = List<Remark>()
+  var headings = List<Text>(), first = List<Text>(), second = List<Text>()
+  for at, column in columns {
+    heading: Text = column?.heading else used.pop() else panic("three columns are used")
+    task = if heading == "name" { "Dig" } else { "" }
+    headings.push(heading)
+    first.push(column?.first else task)
+    second.push(column?.second else task)
+
+    if heading == "cost" {
+      expected.push(Remark { line: 2, message: "the column \"cost\" isn't used" })
+    } else if column?.is_filled == true {
+      expected.push(Remark { line: 2, message: "column {at + 1} has no heading, and isn't used" })
+    }
+  }
+
+  expect read("\n{headings.join(",")}\n{first.join(",")}\n{second.join(",")}").warnings == expected
+}
