@@ -17,10 +17,12 @@
 10. A summary's shadow and slip come from its own planned dates when the file gives them, and otherwise from its children's.
 11. A summary's planned dates never change a subtask's dates or slip.
 12. Ditto marks never swallow a task without a warning or a refusal.
+13. A filled column is never ignored without a warning or a refusal.
 
 ## Other rules
 ### The file
 - Headings may be in any case, with spaces for underscores. An unknown column gets a warning, and only a known one is a mistake if it's repeated.
+- A column with no heading gets one warning, by its number from 1, unless nothing is visible in any of its cells. Warnings about columns are on the headings' line, and go from left to right.
 - Cells may be separated by commas, semicolons, tabs or bars. Empty rows are skipped, even above the headings. Every other row needs a cell for each heading.
 - Line breaks and runs of spaces in a cell become one space.
 - For the warning of swallowed tasks, a line break is LF or CR, and a separator that's quoted inside a heading isn't one of the heading row's.

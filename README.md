@@ -30,6 +30,7 @@ It exits with 1 for mistakes in the file, which it lists by line, and with 2 for
 
 ## The file of tasks
 It's CSV in UTF-8, with its columns in any order. Only `name`, `start` and `end` have to be there.
+A column that isn't used gets a warning, unless it has no heading and is empty.
 
     id,name,team,parent,start,end,planned_start,planned_end,progress
     1,Groundwork,Site,,,,,,

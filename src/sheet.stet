@@ -68,9 +68,10 @@ fn read_text(text: Str) -> Sheet {
   separator = separator_of(text)
   var reader = csv.reader(text, separator)
   headings = read_headings(edit reader)
-  var warnings = check_headings(headings)
+  check_headings(headings)
 
-  var rows = List<Row>(), mistakes = List<Remark>()
+  var rows = List<Row>(), mistakes = List<Remark>(), row_warnings = List<Remark>()
+  var is_filled = List.filled(headings.names.size, false)
   loop {
     has_row = reader.next() catch e {
       // There's no telling where the next row begins.
@@ -80,9 +81,12 @@ fn read_text(text: Str) -> Sheet {
 
     if not has_row { break }
     cells = Cells { line: reader.line, headings: headings.names, texts: reader.row }
-    if cells.fit_headings() and may_have_swallowed_tasks(cells, separator) {
-      message = "a quoted cell runs over several lines, and may have swallowed tasks"
-      warnings.push(Remark { line: cells.line, message })
+    if cells.fit_headings() {
+      for at, cell in cells.texts { is_filled[at] = is_filled[at] or not shows_nothing(cell) }
+      if may_have_swallowed_tasks(cells, separator) {
+        message = "a quoted cell runs over several lines, and may have swallowed tasks"
+        row_warnings.push(Remark { line: cells.line, message })
+      }
     }
 
     if is_empty_row(cells.texts) { continue }
@@ -95,6 +99,7 @@ fn read_text(text: Str) -> Sheet {
   }
 
   if not mistakes.is_empty() { fail Mistakes { remarks: mistakes } }
+  warnings = column_warnings(headings, is_filled) + row_warnings
   Sheet { rows, has_progress: headings.has(:progress), warnings }
 }
 
@@ -118,7 +123,9 @@ fn next_filled_row(edit reader: csv.Reader) -> Bool {
   false
 }
 
-fn is_empty_row(texts: [Text]) -> Bool { texts.all(text => tidy(text).is_empty()) }
+fn is_empty_row(texts: [Text]) -> Bool { texts.all(text => shows_nothing(text)) }
+
+fn shows_nothing(text: Str) -> Bool { text.is_empty() or tidy(text).is_empty() }
 
 fn read_headings(edit reader: csv.Reader) -> Headings {
   if not next_filled_row(edit reader) { return Headings { line: 1, names: [] } }
@@ -132,8 +139,7 @@ fn Headings.missing_column(self) -> Column? {
 
 fn Headings.has(self, column: Column) -> Bool { @names.any(name => name == column.name) }
 
-// Warns of each unknown column, since a misspelled `planned_end` would otherwise hide every slip.
-fn check_headings(headings: Headings) -> List<Remark> {
+fn check_headings(headings: Headings) {
   line = headings.line
   if headings.missing_column() is some(column) {
     fail mistake(line, "there's no column called {column.name}")
@@ -144,10 +150,23 @@ fn check_headings(headings: Headings) -> List<Remark> {
       fail mistake(line, "more than one column is called {column.name}")
     }
   }
+}
 
-  headings.names
-    .filter(name => not name.is_empty() and Column.from_name(name) is none)
-    .map(name => Remark { line, message: "the column \"{name}\" isn't used" })
+// Warns of each column that's dropped, since a `planned_end` that's misspelled or left out of the
+// headings would otherwise hide every slip.
+fn column_warnings(headings: Headings, is_filled: [Bool]) -> List<Remark> {
+  var messages = List<Text>()
+  for at, name in headings.names {
+    if name.is_empty() {
+      if is_filled[at] {
+        messages.push("column {at + 1} has no heading, and isn't used")
+      }
+    } else if Column.from_name(name) is none {
+      messages.push("the column \"{name}\" isn't used")
+    }
+  }
+
+  messages.map(message => Remark { line: headings.line, message })
 }
 
 // Two ditto marks (") are sound CSV for one cell that holds all that's between them. More of them
