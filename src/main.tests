@@ -505,3 +505,18 @@ test "each filled column with no heading gets a warning" with scenarios {
     }
   })
 }
+
+test "a refused file gets its warnings first, and leaves the folder alone" with scenarios {
+  with_tool(() => {
+    expect run_command("in -o out").exit_code == 0
+    before = page(1)
+    write_file("in", "id,name,parent_id,start,end\n1,Phase,,,\n2,Dig,1,2027-01-04,2027-01-15\n")
+    expect run_command("in -o out") == CommandResult {
+      exit_code: 1,
+      stderr: warning(1, `the column "parent_id" isn't used`)
+        + "schedule-bars: line 2: a task with no subtasks needs a start and an end\n",
+    }
+
+    expect page(1) == before
+  })
+}
