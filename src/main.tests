@@ -520,3 +520,77 @@ test "a refused file gets its warnings first, and leaves the folder alone" with 
     expect page(1) == before
   })
 }
+
+const days = "2027-01-04,2027-01-08"
+const long_note = "\",,,,,,,\n\""
+
+// A row for each stage at which a row can be refused.
+table Fault      | row: Text              | message: Str {
+  stray_quote    | ",6\" pipe,,{days},,," | "an unquoted cell contains a quote"
+  short_row      | ",Pour"                | "a row has a different number of cells than the header"
+  no_name        | ",,,{days},,,"         | "the task has no name"
+  bad_date       | ",Pour,,soon,,,,"      | "start \"soon\" isn't a date such as 2027-03-31"
+  repeated_id    | "1,Pour,,{days},,,"    | "the id \"1\" is already used on line 2"
+  unknown_parent | ",Pour,9,{days},,,"    | "the parent \"9\" isn't the id of any task"
+  no_dates       | ",Pour,,,,,,"          | "a task with no subtasks needs a start and an end"
+  circle         | "2,Pour,2,{days},,,"   | "the task is its own ancestor"
+}
+
+fn unnamed(column: Int) -> Text { warning(1, "column {column} has no heading, and isn't used") }
+
+fn expect_refusal(lines: [Text], warnings: [Text], line: Int, message: Str) {
+  write_file("in", lines.join("\n"))
+  expect run_command("in -o out") == CommandResult {
+    exit_code: 1,
+    stderr: warnings.join("") + "schedule-bars: line {line}: {message}\n",
+  }
+}
+
+test "whatever is wrong with a row, all that was read gets its warnings" with scenarios {
+  fault = each(Fault.all)
+  cost = warning(1, `the column "cost" isn't used`)
+  with_tool(
+    () => expect_refusal(
+      [
+        "id,name,parent,start,end,cost,,",
+        "1,Dig,,{days},{long_note},x,",
+        fault.row,
+        ",Roof,,{days},{long_note},,x",
+      ],
+      if fault is :stray_quote {
+        [cost, unnamed(7), warning(2, swallowed)]
+      } else {
+        [cost, unnamed(7), unnamed(8), warning(2, swallowed), warning(5, swallowed)]
+      },
+      4,
+      fault.message,
+    )
+  )
+}
+
+test "a file that's refused before any row still has its unknown columns named" with scenarios {
+  (headings, message) = each(
+    ("cost,name,start,,owner", "there's no column called end"),
+    ("cost,name,start,end,end,owner", "more than one column is called end"),
+    ("cost,name,start,end,,owner", "there are no tasks under the headings"),
+  )
+  warnings = ["cost", "owner"].map(name => warning(1, "the column \"{name}\" isn't used"))
+  with_tool(() => expect_refusal([headings], warnings, 1, message))
+}
+
+test "a bad row's own cells get warnings, unless there are too many or too few" with scenarios {
+  with_tool(() => {
+    expect_refusal(
+      ["name,start,end,", ",{days},{long_note}"],
+      [unnamed(4), warning(2, swallowed)],
+      2,
+      Fault.no_name.message,
+    )
+    expect_refusal(
+      ["name,start,end,,", "Dig,{days},{long_note}{each("", ",x,x")}"],
+      [],
+      2,
+      Fault.short_row.message,
+    )
+  })
+}
