@@ -26,7 +26,8 @@ prints where the work stands:
 | `--across N` | Divide the project's time among N pages. Lanes take as many pages down as they need. |
 | `--as-of DATE` | The day of the meeting, such as `2027-02-16`. It heads every page, and is ruled down the chart. |
 
-It exits with 1 for mistakes in the file, which it lists by line, and with 2 for any other failure.
+It exits with 1 for mistakes in the file, which it lists by line after any warnings, and with 2 for
+any other failure.
 
 ## The file of tasks
 It's CSV in UTF-8, with its columns in any order. Only `name`, `start` and `end` have to be there.

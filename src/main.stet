@@ -58,8 +58,9 @@ fn main() -> u8 {
   options = cli.read<Options>("schedule-bars") catch e { return cli.report(e) }
   run(options) catch failure {
     match failure {
-      sheet.Mistakes(mistakes) => {
-        print_remarks("", mistakes.remarks)
+      sheet.Refusal(refusal) => {
+        print_remarks("warning: ", refusal.warnings)
+        print_remarks("", refusal.mistakes)
         return 1
       }
       pages.TooFewDays(e) =>

@@ -1,7 +1,7 @@
 // Links the rows of a file into a plan: finds each task's parent and team, and adds it.
 import unicode
 import ./plan { About, Plan, Task, is_truly_planned }
-import ./sheet { Mistakes, Remark, Row, Sheet }
+import ./sheet { Mistakes, Refusal, Remark, Row, Sheet }
 import ./span { Midnight, Span }
 
 pub data Project { plan: Plan, warnings: List<Remark> }
@@ -55,7 +55,10 @@ spec fn says_the_same(task: Task, row: Row) -> Bool {
 }
 
 pub fn read(bytes: [u8], as_of: Midnight? = none) -> Project {
-  from_sheet(sheet.read(bytes), as_of)
+  found = sheet.read(bytes)
+  from_sheet(found, as_of) catch Mistakes(mistakes) {
+    fail Refusal { warnings: found.warnings, mistakes: mistakes.remarks }
+  }
 }
 
 fn from_sheet(found: Sheet, as_of: Midnight?) -> Project {

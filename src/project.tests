@@ -6,7 +6,7 @@ fn lines_of(remarks: [Remark]) -> List<Text> {
 }
 
 fn mistakes_in(rows: [Text]) -> List<Text> {
-  _ = read(headings + rows.join("\n")) catch e { return lines_of(e.remarks) }
+  _ = read(headings + rows.join("\n")) catch e { return lines_of(e.mistakes) }
   []
 }
 

@@ -20,8 +20,11 @@ pub data Row {
 // Something to tell the user about a line of the file.
 pub data Remark { line: Int, message: Text }
 
-// The failure for a file that can't be charted.
+// The failure of one check. It reaches the user inside a Refusal, so that no warning is lost.
 pub data Mistakes { remarks: List<Remark> }
+
+// The failure for a file that can't be charted. The warnings cover as much of it as was read.
+pub data Refusal { warnings: List<Remark>, mistakes: List<Remark> }
 
 pub data Sheet { rows: List<Row>, has_progress: Bool, warnings: List<Remark> }
 
@@ -48,8 +51,10 @@ const line_breaks = ascii_set("\r\n")
 
 // Fails with the first mistake of every row that has one, so that they can all be mended at once.
 pub fn read(bytes: [u8]) -> Sheet {
-  text = bytes.utf8() else fail not_utf8(bytes)
-  read_text(text) catch csv.ParseError(e) { fail Mistakes { remarks: [not_csv(e)] } }
+  text = bytes.utf8() else fail Refusal { warnings: [], mistakes: [not_utf8(bytes)] }
+
+  // A misplaced quote only gets this far if it's in the headings.
+  read_text(text) catch csv.ParseError(e) { fail Refusal { warnings: [], mistakes: [not_csv(e)] } }
 }
 
 pub fn mistake(line: Int, message: Str) -> Mistakes {
@@ -58,20 +63,22 @@ pub fn mistake(line: Int, message: Str) -> Mistakes {
 
 fn not_csv(e: csv.ParseError) -> Remark { Remark { line: e.line, message: "{e.kind.message()}" } }
 
-fn not_utf8(bytes: [u8]) -> Mistakes {
+fn not_utf8(bytes: [u8]) -> Remark {
   lines = bytes.split('\n').list()
   index = lines.find_where(line => line.utf8() is none) else panic("one of the lines is at fault")
-  mistake(index + 1, "this isn't UTF-8 text, so save the file as CSV UTF-8")
+  Remark { line: index + 1, message: "this isn't UTF-8 text, so save the file as CSV UTF-8" }
 }
 
 fn read_text(text: Str) -> Sheet {
   separator = separator_of(text)
   var reader = csv.reader(text, separator)
   headings = read_headings(edit reader)
-  check_headings(headings)
+  var is_filled = List.filled(headings.names.size, false)
+  check_headings(headings) catch Mistakes(found) {
+    fail Refusal { warnings: column_warnings(headings, is_filled), mistakes: found.remarks }
+  }
 
   var rows = List<Row>(), mistakes = List<Remark>(), row_warnings = List<Remark>()
-  var is_filled = List.filled(headings.names.size, false)
   loop {
     has_row = reader.next() catch e {
       // There's no telling where the next row begins.
@@ -98,8 +105,8 @@ fn read_text(text: Str) -> Sheet {
     rows.push(row)
   }
 
-  if not mistakes.is_empty() { fail Mistakes { remarks: mistakes } }
   warnings = column_warnings(headings, is_filled) + row_warnings
+  if not mistakes.is_empty() { fail Refusal { warnings, mistakes } }
   Sheet { rows, has_progress: headings.has(:progress), warnings }
 }
 

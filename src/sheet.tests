@@ -2,7 +2,7 @@ import random
 
 fn mistakes_in(bytes: [u8]) -> List<Text> {
   _ = read(bytes) catch e {
-    return e.remarks.map(remark => "{remark.line}: {remark.message}")
+    return e.mistakes.map(remark => "{remark.line}: {remark.message}")
   }
 
   []
