@@ -594,3 +594,28 @@ test "a bad row's own cells get warnings, unless there are too many or too few" 
     )
   })
 }
+
+test "every circle is listed, among the other mistakes" with scenarios {
+  with_tool(() => {
+    write_file(
+      "in",
+      """
+        id,name,parent,start,end
+        1,Dig,1,2027-01-04,2027-01-15
+        2,Pour,9,2027-01-04,2027-01-15
+        3,Shell,4,,
+        4,Frame,3,,
+        5,Roof,4,2027-01-04,2027-01-15\n
+        """,
+    )
+    expect run_command("in -o out") == CommandResult {
+      exit_code: 1,
+      stderr: """
+        schedule-bars: line 2: the task is its own ancestor
+        schedule-bars: line 3: the parent "9" isn't the id of any task
+        schedule-bars: line 4: the task is its own ancestor
+        schedule-bars: line 5: the task is its own ancestor\n
+        """,
+    }
+  })
+}
