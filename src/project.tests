@@ -1,3 +1,5 @@
+import random
+
 const headings = "id,name,team,parent,start,end\n"
 const days = "2027-01-04,2027-01-08"
 
@@ -120,4 +122,57 @@ test "a circle is reported at a task that's in it" {
   expect mistakes_in(["1,A,,1,{days}"]) == ["2: the task is its own ancestor"]
   expect mistakes_in(["1,Below,,2,{days}", "2,B,,3,,", "3,C,,2,,"])
     == ["3: the task is its own ancestor"]
+}
+
+data Linked { id: Text, parent: Text, has_dates: Bool }
+
+// The slow and plain way: a row is in a circle if climbing from it comes back to it.
+fn is_own_ancestor(rows: [Linked], start: Size) -> Bool {
+  var at = start
+  for _ in rows {
+    at = first_with_id(rows, rows[at].parent) else return false
+    if at == start { return true }
+  }
+
+  false
+}
+
+fn first_with_id(rows: [Linked], id: Str) -> Size? {
+  rows.find_where(row => row.id != "" and row.id == id)
+}
+
+fn link_mistakes(rows: [Linked], at: Size) -> List<Text> {
+  row = rows[at]
+  var messages = List<Text>()
+  if first_with_id(rows, row.id) is some(first) and first != at {
+    messages.push("the id \"{row.id}\" is already used on line {first + 2}")
+  }
+
+  if row.parent != "" and first_with_id(rows, row.parent) is none {
+    messages.push("the parent \"{row.parent}\" isn't the id of any task")
+  }
+
+  if not row.has_dates and not rows.any(other => first_with_id(rows, other.parent) == at) {
+    messages.push("a task with no subtasks needs a start and an end")
+  }
+
+  if messages.is_empty() and is_own_ancestor(rows, at) {
+    messages.push("the task is its own ancestor")
+  }
+
+  messages.map(message => "{at + 2}: {message}")
+}
+
+test "one run lists just the rows with a wrong id, a wrong parent or missing dates" (seed: u64) {
+  var rng = random.new(seed)
+  count = 1 + rng.below(9)
+  rows = List.filled_by(count, at => Linked {
+    id: ["", "{rng.below(count)}", "{at}"][min(rng.below(10), 2)],
+    parent: if rng.below(5) == 0 { "" } else { "{rng.below(count)}" },
+    has_dates: rng.below(5) > 0,
+  })
+
+  lines = rows.map(row => "{row.id},A,,{row.parent},{if row.has_dates { days } else { "," }}")
+  expect mistakes_in(lines)
+    == List.filled_by(count, at => link_mistakes(rows, at)).flat_map(each => each)
 }
