@@ -18,6 +18,7 @@
 11. A summary's planned dates never change a subtask's dates or slip.
 12. Ditto marks never swallow a task without a warning or a refusal.
 13. A filled column is never ignored without a warning or a refusal.
+14. Once the rows are sound, one run lists every row with a wrong id, a wrong parent or missing dates.
 
 ## Other rules
 ### The file
@@ -32,7 +33,8 @@
 - If the file gives a summary current dates that its subtasks contradict, the subtasks win, and a warning names the line.
 - A summary with no planned dates of its own takes the earliest planned start and latest planned end among its children that have any. A child that's a summary passes up the dates of its own shadow.
 - If a direct child is planned to start before its summary's planned start, or to end after its planned end, one warning on the summary's line names the first such child in the file. A child that's a summary is judged by its shadow, and one with no shadow isn't judged.
-- Each bad row is listed with its first mistake, but nothing is read after a misplaced quote. Ids, parents and missing dates are checked once the rows are sound.
+- Each bad row is listed with its first mistake, but nothing is read after a misplaced quote. Ids, parents and missing dates are checked once the rows are sound, and a row is listed for each of those that's wrong.
+- Every row in a circle of parents is listed among those mistakes, in line order, but not a row that only hangs below one. A repeated id means its first row.
 - A refused file still gets the warnings about its columns and swallowed tasks, in line order before its mistakes, for as much as was read. No row is read if a required column is missing or a known one is repeated, and nothing at all if the file isn't UTF-8.
 - A row with the wrong number of cells gets no warning of swallowed tasks, and doesn't count as filling a column.
 - A file with a mistake, or with no tasks, draws nothing and leaves the folder alone.

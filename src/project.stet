@@ -185,6 +185,9 @@ fn link(rows: [Row]) -> Links {
     }
   }
 
+  // None of these is listed yet, since each has a parent and a child, and is the first with its id.
+  mistakes.extend(in_circles(parents).map(at => remark(rows[at], "the task is its own ancestor")))
+
   if not mistakes.is_empty() {
     fail Mistakes { remarks: mistakes.sorted_by(each => each.line) }
   }
@@ -192,17 +195,33 @@ fn link(rows: [Row]) -> Links {
   Links { parents, children }
 }
 
-// Orders the rows so that each comes after its parent, and fails if their parents form a circle.
+// Returns the rows that are their own ancestors. It climbs from each row until it meets one that it
+// has seen, and has gone round a circle if it saw that one on the same climb.
+fn in_circles(parents: [Size?]) -> List<Size> {
+  var found = List<Size>(), is_seen = List.filled(parents.size, false)
+  for start in 0..parents.size {
+    var climb = List<Size>(), next: Size? = start
+    while next is some(at) and not is_seen[at] {
+      is_seen[at] = true
+      climb.push(at)
+      next = parents[at]
+    }
+
+    if next is some(met) and climb.find(met) is some(step) { found.extend(climb[step..]) }
+  }
+
+  found
+}
+
+// Orders the rows so that each comes after its parent.
 fn parents_first(rows: [Row], links: Links) -> List<Size> {
   require links.parents.size == rows.size
 
-  claim if succeeds {
-    has_no_repeats(result)
-      and (every at in 0..rows.size { result.has(at) })
-      and every step, at in result {
-        at < rows.size and if links.parents[at] is some(parent) { result[..step].has(parent) }
-      }
-  }
+  claim has_no_repeats(result)
+    and (every at in 0..rows.size { result.has(at) })
+    and every step, at in result {
+      at < rows.size and if links.parents[at] is some(parent) { result[..step].has(parent) }
+    }
 
   var order = List<Size>(), next = 0
   for at, parent in links.parents {
@@ -225,23 +244,10 @@ fn parents_first(rows: [Row], links: Links) -> List<Size> {
 
   reached = Set.of(order)
   for at in 0..rows.size {
-    if not reached.has(at) {
-      fail sheet.mistake(rows[circle_above(at, links)].line, "the task is its own ancestor")
-    }
+    if not reached.has(at) { panic("link refuses a circle, so every row is below a top") }
   }
 
   order
-}
-
-// Follows the parents of a row that has no top, until they come round to a row again.
-fn circle_above(start: Size, links: Links) -> Size {
-  var at = start, seen = Set<Size>()
-  while not seen.has(at) {
-    seen.add(at)
-    at = links.parents[at] else panic("a row that wasn't reached has a parent")
-  }
-
-  at
 }
 
 // How the file first spelled each team, by a key that ignores case and invisible characters.

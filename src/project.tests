@@ -118,10 +118,10 @@ test "broken links are reported" {
   ]
 }
 
-test "a circle is reported at a task that's in it" {
+test "a circle is reported at each task that's in it" {
   expect mistakes_in(["1,A,,1,{days}"]) == ["2: the task is its own ancestor"]
   expect mistakes_in(["1,Below,,2,{days}", "2,B,,3,,", "3,C,,2,,"])
-    == ["3: the task is its own ancestor"]
+    == ["3: the task is its own ancestor", "4: the task is its own ancestor"]
 }
 
 data Linked { id: Text, parent: Text, has_dates: Bool }

@@ -44,3 +44,15 @@ awk 'BEGIN {
 [ "$(grep -c 'the subtask "Job [0-9]*" is planned outside' warnings)" -eq 10000 ]
 [ "$(wc -l < warnings)" -eq 10000 ]
 [ "$(cat strays/* | grep -o '>Job [0-9]*<' | sort | uniq -c | grep -c '^ *2 ')" -eq 10000 ]
+
+# Half of 20,000 rows form one circle, and are all listed. The others hang below it in a chain.
+awk 'BEGIN {
+  print "id,name,parent,start,end"
+  for (i = 1; i <= 20000; i++) printf "%d,Job,%d,2027-01-04,2027-01-10\n", i, i < 20000 ? i + 1 : 10001
+}' > tasks.csv
+
+status=0
+"$PROGRAM" tasks.csv --out circle 2> mistakes || status=$?
+[ "$status" -eq 1 ]
+[ ! -e circle ]
+seq 10002 20001 | sed 's/.*/schedule-bars: line &: the task is its own ancestor/' | cmp - mistakes
