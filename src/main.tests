@@ -619,3 +619,21 @@ test "every circle is listed, among the other mistakes" with scenarios {
     }
   })
 }
+
+test "a folder whose path ends in /. is that folder" with scenarios {
+  with_tool(() => {
+    write_file("in", "name,start,end\nDig,2027-01-04,2027-01-15\n")
+    expect run_command("in --out out/.") == CommandResult { stdout: "1 task on 1 page\n" }
+    expect page(1) is not none
+  })
+}
+
+test "someone else's page stops the run in a folder whose path ends in /." with scenarios {
+  theirs = "<svg xmlns=\"http://www.w3.org/2000/svg\"/>\n"
+  with_tool(() => {
+    write_file("out/page-01.svg", theirs)
+    expect run_command("in --out out/.")
+      == refusal(2, "page-01.svg wasn't made by this command, so move it or change --out")
+    expect page(1) == theirs
+  })
+}
