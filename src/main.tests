@@ -637,3 +637,46 @@ test "someone else's page stops the run in a folder whose path ends in /." with 
     expect page(1) == theirs
   })
 }
+
+test "however the folder is spelled, the same pages are saved and no other file is lost"
+    with scenarios {
+  folder = each("out", "a/out", ".")
+  spelled = each("", "./", "././") + folder + each("", "/", "/.", "/./", "//.", "/./.")
+  had = each("nothing", "our pages", "their page")
+  first = "{folder}/page-01.svg".trim_prefix("./")
+  second = first.replace("01", "02")
+  logo = first.replace("page-01", "logo")
+  with_tool(() => {
+    expect run_command("in -o plain").exit_code == 0
+    if had != "nothing" {
+      expect run_command("in -o {folder} --across 2").exit_code == 0
+      write_file(logo, "mine")
+    }
+
+    if had == "their page" { write_file(second, "mine") }
+    before = read_file(first)
+
+    run = run_command("in -o {spelled}")
+    if had == "their page" {
+      expect run == refusal(2, not_ours)
+      expect read_file(first) == before and read_file(second) == "mine"
+    } else {
+      expect run == CommandResult { stdout: "3 tasks on 1 page\n" }
+      expect read_file(first) == read_file("plain/page-01.svg") and read_file(second) is none
+    }
+
+    expect read_file("in") == tasks and (had == "nothing" or read_file(logo) == "mine")
+  })
+}
+
+test "a file that's spelled as a folder is refused and kept" with scenarios {
+  with_tool(() => {
+    run = run_command("in -o in{each("/", "/.", "/./.")}")
+    expect run.exit_code == 2 and run.stderr.contains("it isn't a folder")
+    expect read_file("in") == tasks
+  })
+}
+
+test "two runs take turns though they spell the folder differently" with scenarios {
+  with_tool(() => check_concurrent("in -o out/. --across 2", "in -o out --title Other"))
+}

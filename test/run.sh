@@ -29,4 +29,11 @@ for make in "ln -s kept.svg" mkdir mkfifo; do
   rm -d pages/page-02.svg
 done
 
+# A path that ends in /. names the folder before it, even one that's new or is reached by a link.
+ln -s year linked
+for folder in new/deep "$PWD/whole" linked .; do
+  "$PROGRAM" tasks.csv --out "$folder/." > /dev/null
+  cmp "$folder/page-01.svg" pages/kept.svg
+done
+
 "$PROGRAM" --help | grep -q planned_start
