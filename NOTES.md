@@ -19,6 +19,7 @@
 12. Ditto marks never swallow a task without a warning or a refusal.
 13. A filled column is never ignored without a warning or a refusal.
 14. Once the rows are sound, one run lists every row with a wrong id, a wrong parent or missing dates.
+15. However I spell the folder, I never lose a file that the command didn't make.
 
 ## Other rules
 ### The file
@@ -70,6 +71,7 @@
 - Each page is packed by itself, so rows don't line up when pages are taped side by side.
 - Pages run through all the lanes for one stretch, and then the next. A lane with nothing in a stretch is left out of it, and a stretch with no tasks gets a page that says so.
 - A lane or a summary's frame is only split down the pages if it's taller than one. Its heading or its summary is then repeated.
+- `--out pages/.` is `--out pages`, whether or not the folder is there yet, and `./.` is `.`.
 - If the folder has a `page-N.svg` that this command didn't make, the run is refused. A link or a folder of that name is never its own, and nor is a page that was copied or renamed to another number.
 - A page is the command's if it has its name, its page number and the command's tag, even if it was edited or came from another folder. Rename it to keep it.
 - Runs of this command take turns, but nothing guards against another program writing a page during a run.

@@ -13,7 +13,7 @@ pub fn save(folder: Path, drawing: Chart) {
   claim never uses files except [files.read, io.make_folders, io.lock, io.remove, io.save_new]
 
   io.make_folders(folder)
-  _lock = io.lock("{folder}/")
+  _lock = io.lock("{folder}/.")  // "{folder}/" is an invalid path if the folder's ends in /.
 
   // Everything is checked first, so that a refusal leaves the folder as it was.
   old_pages = io.list_names(folder).filter(name => is_page_name(name))
