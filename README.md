@@ -68,7 +68,8 @@ the rules about labels rely on. The proofs don't rule out a crash.
 
 - **The file.** Each row becomes one task with that row's name. Unless it's a summary, it has the
   row's dates and progress too. A summary's children are just the rows that name it as their parent.
-  Choosing a task's team, and accepting every sound file, are only tested. (`project.from_sheet`)
+  That no row is lost in a circle of parents is checked on every run. Choosing a task's team,
+  accepting every sound file, and listing every mistake, are only tested. (`project.from_sheet`)
 - **Summaries.** A summary runs exactly from its earliest child's start to its latest child's end.
   (`plan.Plan`)
 - **Planned dates.** The planned dates on a row stand, even a summary's, and are never passed down
@@ -125,8 +126,13 @@ no code with the program (src/rules.tests):
 
 Simulated crashes, full disks and simultaneous runs never leave old and new pages mixed. Someone
 else's picture, link or folder that's named like a page stops the run, and is kept. So is a page
-that was copied to another number. The CSV reader is tried on sheets with random separators, column
-orders, unused columns, empty rows and bad lines. A script charts 20,000 tasks.
+that was copied to another number. The folder is tried under many spellings.
+
+The CSV reader is tried on sheets with random separators, column orders, unused and unnamed columns,
+empty rows and bad lines. Ditto marks in random cells never swallow a task without a warning or a
+refusal, so long as each row was typed with all its cells. Each kind of refusal comes with its
+warnings. The mistakes listed for random ids, parents and missing dates match a slow model's. A
+script charts 20,000 tasks, and lists a circle of 10,000.
 
 Text is measured by Helvetica's widths, and by estimates for other scripts. Each label tells the
 viewer to fit that width, as browsers do. A viewer that ignores SVG's `textLength` may set a label
