@@ -20,7 +20,7 @@ prints where the work stands:
 
 | Option | Meaning |
 |-|-|
-| `-o`, `--out FOLDER` | Where the pages go. An earlier run's pages there are removed, even if you've edited them. |
+| `-o`, `--out FOLDER` | Where the pages go, in place of an earlier run's. |
 | `--title TEXT` | The heading of every page. |
 | `--paper NAME` | `a4` (the default), `a3`, `letter` or `tabloid`, all landscape. |
 | `--across N` | Divide the project's time among N pages. Lanes take as many pages down as they need. |
@@ -28,6 +28,14 @@ prints where the work stands:
 
 It exits with 1 for mistakes in the file, which it lists by line after any warnings, and with 2 for
 any other failure.
+
+A run first removes the earlier pages from its folder. It knows one by the tag that it begins with,
+and by a name that goes with the page number in its footer. A page that has both is removed, even if
+you've edited it or it's another project's, so give it a name such as `march.svg` to keep it.
+
+Anything else that's named `page-N.svg` stops the run, and is kept. That goes for an edited page
+that no longer begins with the tag, as when an editor has put `<?xml …?>` above it. It also goes for
+a page that was copied or renamed to another number, a link, a folder or someone else's picture.
 
 ## The file of tasks
 It's CSV in UTF-8, with its columns in any order. Only `name`, `start` and `end` have to be there.
@@ -56,7 +64,9 @@ below the headings holds a line break, and at least as many of the file's separa
 row has, its row gets the warning `a quoted cell runs over several lines, and may have swallowed
 tasks`. That goes for any column, used or not. A long note can set it off, and the run still
 succeeds. A row's cells that both begin and end with a separator or a line break, as those between
-ditto marks do, are also counted together as one cell.
+ditto marks do, are also counted together as one cell. The warning is only promised for rows that
+were typed with all their cells. If ditto marks join a row that's also short of a cell, a task can
+be lost without one.
 
 NOTES.md has the smaller rules.
 
