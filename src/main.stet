@@ -7,6 +7,7 @@ import ./missed
 import ./output
 import ./pages { Across }
 import ./paper { Paper }
+import ./plain_text
 import ./project
 import ./sheet { Remark }
 
@@ -39,7 +40,7 @@ fn run(options: Options) {
   print_remarks("warning: ", found.warnings)
 
   layout = pages.lay_out(found.plan, options.paper, options.across)
-  drawing = Chart { title: sheet.tidy(options.title), plan: found.plan, layout }
+  drawing = Chart { title: plain_text.tidy(options.title), plan: found.plan, layout }
   output.save(options.out.path(), drawing)
 
   tasks = found.plan.tasks.size.with_noun("task", "tasks")

@@ -1,5 +1,6 @@
 // Links the rows of a file into a plan: finds each task's parent and team, and adds it.
 import unicode
+import ./plain_text
 import ./plan { About, Plan, Task, is_truly_planned }
 import ./sheet { Mistakes, Refusal, Remark, Row, Sheet }
 import ./span { Midnight, Span }
@@ -261,7 +262,7 @@ fn Spellings.new(rows: [Row]) -> Spellings {
 
 fn Spellings.of(self, team: Str) -> Text { @by_key.get(team_key(team)) else team }
 
-fn team_key(team: Str) -> Text { unicode.name_key(sheet.visible(team)) }
+fn team_key(team: Str) -> Text { unicode.name_key(plain_text.visible(team)) }
 
 // Returns each row's own team, or else its nearest ancestor's.
 fn given_teams(

@@ -1,7 +1,7 @@
 // Reads the spreadsheet of tasks, and checks each row by itself.
 import csv
 import time
-import unicode
+import ./plain_text { shows_nothing, tidy, visible }
 import ./span { Span }
 import ./work { Percent }
 
@@ -132,8 +132,6 @@ fn next_filled_row(edit reader: csv.Reader) -> Bool {
 
 fn is_empty_row(texts: [Text]) -> Bool { texts.all(text => shows_nothing(text)) }
 
-fn shows_nothing(text: Str) -> Bool { text.is_empty() or tidy(text).is_empty() }
-
 fn read_headings(edit reader: csv.Reader) -> Headings {
   if not next_filled_row(edit reader) { return Headings { line: 1, names: [] } }
   names = reader.row.map(heading => visible(tidy(heading)).lower_ascii().replace(" ", "_"))
@@ -249,20 +247,4 @@ fn Cells.fit_headings(self) -> Bool { @texts.size == @headings.size }
 fn Cells.get(self, column: Column) -> Text {
   at = @headings.find_where(name => name == column.name) else return ""
   tidy(@texts[at])
-}
-
-// Puts text on one line, with single spaces between its words. Invisible text becomes empty.
-pub fn tidy(text: Str) -> Text {
-  unicode
-    .split_where(text, c => c.is_space() or unicode.category(c) is :control)
-    .filter(word => word.chars.any(c => not unicode.is_default_ignorable(c)))
-    .join(" ")
-}
-
-// Leaves out what can't be seen, such as a zero-width space, for comparing text and not for
-// printing it. Tag characters stay, since they tell one flag from another.
-pub fn visible(text: Str) -> Text {
-  unicode
-    .split_where(text, c => unicode.is_default_ignorable(c) and c is not '\u{e0020}'..='\u{e007f}')
-    .join("")
 }

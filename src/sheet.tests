@@ -172,8 +172,6 @@ test "a file that isn't a table of tasks is refused" {
     == ["2: this isn't UTF-8 text, so save the file as CSV UTF-8"]
 }
 
-test "a control character becomes a space" { expect tidy("Dig\u{1}\u{7f}deep") == "Dig deep" }
-
 fn with_progress(cell: Str) -> Text { "name,start,end,progress\nDig,,,{cell}" }
 
 test "progress is a whole number up to 100, with or without a percent sign" {
