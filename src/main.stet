@@ -9,7 +9,7 @@ import ./pages { Across }
 import ./paper { Paper }
 import ./plain_text
 import ./project
-import ./sheet { Remark }
+import ./remarks { Refusal, Remark }
 
 // Draws a CSV file of tasks as SVG pages for printing. Its columns are name, start and end, and if
 // you like id, parent, team, planned_start, planned_end and progress. Dates are written as
@@ -59,7 +59,7 @@ fn main() -> u8 {
   options = cli.read<Options>("schedule-bars") catch e { return cli.report(e) }
   run(options) catch failure {
     match failure {
-      sheet.Refusal(refusal) => {
+      Refusal(refusal) => {
         print_remarks("warning: ", refusal.warnings)
         print_remarks("", refusal.mistakes)
         return 1

@@ -2,7 +2,8 @@
 import unicode
 import ./plain_text
 import ./plan { About, Plan, Task, is_truly_planned }
-import ./sheet { Mistakes, Refusal, Remark, Row, Sheet }
+import ./remarks { Remark }
+import ./sheet { Row, Sheet }
 import ./span { Midnight, Span }
 
 pub data Project { plan: Plan, warnings: List<Remark> }
@@ -56,10 +57,7 @@ spec fn says_the_same(task: Task, row: Row) -> Bool {
 }
 
 pub fn read(bytes: [u8], as_of: Midnight? = none) -> Project {
-  found = sheet.read(bytes)
-  from_sheet(found, as_of) catch Mistakes(mistakes) {
-    fail Refusal { warnings: found.warnings, mistakes: mistakes.remarks }
-  }
+  from_sheet(sheet.read(bytes), as_of)
 }
 
 fn from_sheet(found: Sheet, as_of: Midnight?) -> Project {
@@ -74,10 +72,10 @@ fn from_sheet(found: Sheet, as_of: Midnight?) -> Project {
 
   rows = found.rows
   if rows.is_empty() {
-    fail sheet.mistake(1, "there are no tasks under the headings")
+    fail found.refusal([Remark { line: 1, message: "there are no tasks under the headings" }])
   }
 
-  links = link(rows)
+  links = link(found)
   order = parents_first(rows, links)
   spellings = Spellings(rows)
   teams = given_teams(rows, links, order, spellings)
@@ -138,16 +136,18 @@ fn from_sheet(found: Sheet, as_of: Midnight?) -> Project {
   Project { plan, warnings: warnings.sorted_by(warning => warning.line) }
 }
 
-fn link(rows: [Row]) -> Links {
+fn link(found: Sheet) -> Links {
   claim if succeeds {
-    result.parents.size == rows.size and every child in 0..rows.size {
-      every parent in 0..rows.size {
-        (result.parents[child] == parent) == is_child_of(rows[child], rows[parent])
-          and result.children[parent].has(child) == is_child_of(rows[child], rows[parent])
+    result.parents.size == found.rows.size and every child in 0..found.rows.size {
+      every parent in 0..found.rows.size {
+        (result.parents[child] == parent) == is_child_of(found.rows[child], found.rows[parent])
+          and result.children[parent].has(child)
+            == is_child_of(found.rows[child], found.rows[parent])
       }
     }
   }
 
+  rows = found.rows
   var by_id = Map<Text, Size>(), mistakes = List<Remark>()
   for at, row in rows {
     invariant every id, first in by_id { first < at and rows[first].id == id and not id.is_empty() }
@@ -189,10 +189,7 @@ fn link(rows: [Row]) -> Links {
   // None of these is listed yet, since each has a parent and a child, and is the first with its id.
   mistakes.extend(in_circles(parents).map(at => remark(rows[at], "the task is its own ancestor")))
 
-  if not mistakes.is_empty() {
-    fail Mistakes { remarks: mistakes.sorted_by(each => each.line) }
-  }
-
+  if not mistakes.is_empty() { fail found.refusal(mistakes.sorted_by(each => each.line)) }
   Links { parents, children }
 }
 

@@ -1,9 +1,10 @@
 import random
+import ./remarks
 
 const headings = "id,name,team,parent,start,end\n"
 const days = "2027-01-04,2027-01-08"
 
-fn lines_of(remarks: [Remark]) -> List<Text> {
+fn lines_of(remarks: [remarks.Remark]) -> List<Text> {
   remarks.map(remark => "{remark.line}: {remark.message}")
 }
 

@@ -8,7 +8,7 @@ import ./pages
 import ./paper { Paper }
 import ./printed { Drawn, Printed, Shape, read_page }
 import ./project
-import ./sheet { Remark }
+import ./remarks { Remark }
 
 const red = "#f6b8b1"
 

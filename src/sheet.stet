@@ -2,6 +2,7 @@
 import csv
 import time
 import ./plain_text { shows_nothing, tidy, visible }
+import ./remarks { Refusal, Remark }
 import ./span { Span }
 import ./work { Percent }
 
@@ -16,15 +17,6 @@ pub data Row {
   planned: Span? = none,
   progress: Percent? = none,
 }
-
-// Something to tell the user about a line of the file.
-pub data Remark { line: Int, message: Text }
-
-// The failure of one check. It reaches the user inside a Refusal, so that no warning is lost.
-pub data Mistakes { remarks: List<Remark> }
-
-// The failure for a file that can't be charted. The warnings cover as much of it as was read.
-pub data Refusal { warnings: List<Remark>, mistakes: List<Remark> }
 
 pub data Sheet { rows: List<Row>, has_progress: Bool, warnings: List<Remark> }
 
@@ -49,33 +41,19 @@ data Cells { line: Int, headings: [Text], texts: [Text] }
 const separators: List<csv.Separator> = [',', ';', '\t', '|']
 const line_breaks = ascii_set("\r\n")
 
-// Fails with the first mistake of every row that has one, so that they can all be mended at once.
+// Fails with a Refusal if the file has a mistake.
 pub fn read(bytes: [u8]) -> Sheet {
+  // There's nothing to warn of until the headings are read.
   text = bytes.utf8() else fail Refusal { warnings: [], mistakes: [not_utf8(bytes)] }
-
-  // A misplaced quote only gets this far if it's in the headings.
-  read_text(text) catch csv.ParseError(e) { fail Refusal { warnings: [], mistakes: [not_csv(e)] } }
-}
-
-pub fn mistake(line: Int, message: Str) -> Mistakes {
-  Mistakes { remarks: [Remark { line, message }] }
-}
-
-fn not_csv(e: csv.ParseError) -> Remark { Remark { line: e.line, message: "{e.kind.message()}" } }
-
-fn not_utf8(bytes: [u8]) -> Remark {
-  lines = bytes.split('\n').list()
-  index = lines.find_where(line => line.utf8() is none) else panic("one of the lines is at fault")
-  Remark { line: index + 1, message: "this isn't UTF-8 text, so save the file as CSV UTF-8" }
-}
-
-fn read_text(text: Str) -> Sheet {
   separator = separator_of(text)
   var reader = csv.reader(text, separator)
-  headings = read_headings(edit reader)
+  headings = read_headings(edit reader) catch e {
+    fail Refusal { warnings: [], mistakes: [not_csv(e)] }
+  }
+
   var is_filled = List.filled(headings.names.size, false)
-  check_headings(headings) catch Mistakes(found) {
-    fail Refusal { warnings: column_warnings(headings, is_filled), mistakes: found.remarks }
+  if headings.mistake() is some(mistake) {
+    fail Refusal { warnings: column_warnings(headings, is_filled), mistakes: [mistake] }
   }
 
   var rows = List<Row>(), mistakes = List<Remark>(), row_warnings = List<Remark>()
@@ -97,8 +75,8 @@ fn read_text(text: Str) -> Sheet {
     }
 
     if is_empty_row(cells.texts) { continue }
-    row = read_row(cells) catch Mistakes(found) {
-      mistakes.extend(found.remarks)
+    row = read_row(cells) catch mistake {
+      mistakes.push(mistake)
       continue
     }
 
@@ -108,6 +86,19 @@ fn read_text(text: Str) -> Sheet {
   warnings = column_warnings(headings, is_filled) + row_warnings
   if not mistakes.is_empty() { fail Refusal { warnings, mistakes } }
   Sheet { rows, has_progress: headings.has(:progress), warnings }
+}
+
+// Returns the failure for mistakes that are found after the sheet is read. It keeps the warnings.
+pub fn Sheet.refusal(self, take mistakes: List<Remark>) -> Refusal {
+  Refusal { warnings: @warnings, mistakes }
+}
+
+fn not_csv(e: csv.ParseError) -> Remark { Remark { line: e.line, message: "{e.kind.message()}" } }
+
+fn not_utf8(bytes: [u8]) -> Remark {
+  lines = bytes.split('\n').list()
+  index = lines.find_where(line => line.utf8() is none) else panic("one of the lines is at fault")
+  Remark { line: index + 1, message: "this isn't UTF-8 text, so save the file as CSV UTF-8" }
 }
 
 // The right separator is the one that gives the required headings. If none does, the guess only
@@ -144,17 +135,14 @@ fn Headings.missing_column(self) -> Column? {
 
 fn Headings.has(self, column: Column) -> Bool { @names.any(name => name == column.name) }
 
-fn check_headings(headings: Headings) {
-  line = headings.line
-  if headings.missing_column() is some(column) {
-    fail mistake(line, "there's no column called {column.name}")
+// Returns the first thing that's wrong with the headings, if anything is.
+fn Headings.mistake(self) -> Remark? {
+  if @missing_column() is some(column) {
+    return Remark { line: @line, message: "there's no column called {column.name}" }
   }
 
-  for column in Column.all {
-    if headings.names.count(name => name == column.name) > 1 {
-      fail mistake(line, "more than one column is called {column.name}")
-    }
-  }
+  repeated = try Column.all.first_where(column => @names.count(name => name == column.name) > 1)
+  Remark { line: @line, message: "more than one column is called {repeated.name}" }
 }
 
 // Warns of each column that's dropped, since a `planned_end` that's misspelled or left out of the
@@ -194,13 +182,14 @@ fn could_be_between_dittos(text: Str, separator: csv.Separator) -> Bool {
     and [bytes[0], bytes[bytes.size - 1]].all(byte => byte == separator or line_breaks.has(byte))
 }
 
+// Fails with the row's first mistake.
 fn read_row(cells: Cells) -> Row {
   if not cells.fit_headings() {
-    fail mistake(cells.line, "a row has a different number of cells than the header")
+    fail cells.mistake("a row has a different number of cells than the header")
   }
 
   name = cells.get(:name)
-  if name.is_empty() { fail mistake(cells.line, "the task has no name") }
+  if name.is_empty() { fail cells.mistake("the task has no name") }
 
   Row {
     line: cells.line,
@@ -219,10 +208,10 @@ fn read_span(cells: Cells, from: Column, to: Column) -> Span? {
     (none, none) => none
     (some(first), some(last)) => {
       span = Span.of_dates(first, last)
-        else fail mistake(cells.line, "{to.name} {last} is before {from.name} {first}")
+        else fail cells.mistake("{to.name} {last} is before {from.name} {first}")
       span
     }
-    else => fail mistake(cells.line, "give both {from.name} and {to.name}, or neither")
+    else => fail cells.mistake("give both {from.name} and {to.name}, or neither")
   }
 }
 
@@ -230,7 +219,7 @@ fn read_date(cells: Cells, column: Column) -> time.Date? {
   text = visible(cells.get(column))
   if text.is_empty() { return none }
   date = time.Date.parse(text)
-    else fail mistake(cells.line, "{column.name} \"{text}\" isn't a date such as 2027-03-31")
+    else fail cells.mistake("{column.name} \"{text}\" isn't a date such as 2027-03-31")
   date
 }
 
@@ -238,8 +227,10 @@ fn read_progress(cells: Cells) -> Percent? {
   text = visible(cells.get(:progress))
   if text.is_empty() { return none }
   if text.trim_suffix("%").parse_digits(10) is some(number) and number <= 100 { return number }
-  fail mistake(cells.line, "progress \"{text}\" isn't a whole number from 0 to 100")
+  fail cells.mistake("progress \"{text}\" isn't a whole number from 0 to 100")
 }
+
+fn Cells.mistake(self, message: Str) -> Remark { Remark { line: @line, message } }
 
 fn Cells.fit_headings(self) -> Bool { @texts.size == @headings.size }
 

@@ -1,4 +1,5 @@
 import random
+import ./remarks
 
 fn mistakes_in(bytes: [u8]) -> List<Text> {
   _ = read(bytes) catch e {
@@ -32,7 +33,7 @@ test "a spreadsheet's export is read as it comes" {
     "\u{feff}End; Name ;Start;Planned Start;Planned End;Owner\r\n;;;;;\r\n;\"Two\n lines\";;;;Al\r\n"
   )
   expect sheet.rows == [Row { line: 3, name: "Two lines" }]
-  expect sheet.warnings == [Remark { line: 1, message: "the column \"owner\" isn't used" }]
+  expect sheet.warnings == [remarks.Remark { line: 1, message: "the column \"owner\" isn't used" }]
 }
 
 test "an empty row is skipped, wherever it is and however many cells it has" {
@@ -95,7 +96,7 @@ test "the tasks are the same however the sheet is laid out" (seed: u64) {
   ]
 
   unused = columns.map(column => column[0]).filter(heading => unused_headings[1..].has(heading))
-  expect sheet.warnings == unused.map(heading => Remark {
+  expect sheet.warnings == unused.map(heading => remarks.Remark {
     line: numbers[0],
     message: "the column \"{heading}\" isn't used",
   })
@@ -230,7 +231,8 @@ test "wherever ditto marks are typed, each task is read, or the row that swallow
       // A line of nothing but ditto marks has no task, and between tabs it's an empty row.
       if not lines[line - 1].bytes.any(byte => byte.is_letter()) { continue }
       row = sheet.rows.last_where(each => each.line <= line) else panic("the first row is read")
-      expect row.line == line or sheet.warnings.has(Remark { line: row.line, message: swallowed })
+      expect row.line == line
+        or sheet.warnings.has(remarks.Remark { line: row.line, message: swallowed })
     }
   }
 }
@@ -249,7 +251,11 @@ test "a cell gets a warning just if it has a line break and as many separators a
 
   sheet = read("{headings.join(separator)}\n\n{cells.join(separator)}")
   expect sheet.warnings[1..]
-    == if line_break != "" and count >= 4 { [Remark { line: 3, message: swallowed }] } else { [] }
+    == if line_break != "" and count >= 4 {
+      [remarks.Remark { line: 3, message: swallowed }]
+    } else {
+      []
+    }
 }
 
 test "ditto marks with only tabs between them make an empty row, which can still get the warning" {
@@ -258,7 +264,7 @@ test "ditto marks with only tabs between them make an empty row, which can still
 
   on_two_lines = read("name\tstart\tend\n\"\t\t\n\"\t\t\nDig\t\t")
   expect on_two_lines.rows == [Row { line: 4, name: "Dig" }]
-  expect on_two_lines.warnings == [Remark { line: 2, message: swallowed }]
+  expect on_two_lines.warnings == [remarks.Remark { line: 2, message: swallowed }]
 }
 
 test "cells are only counted together if they could all be between ditto marks" {
@@ -269,7 +275,7 @@ test "cells are only counted together if they could all be between ditto marks" 
     ("\"a, b, c\",\"d, e,\nf, g\",\"h, i\"", false),
   )
   warnings = read("name,start,end,a,b,c\nPour,,,{cells}").warnings
-  expect warnings.has(Remark { line: 2, message: swallowed }) == is_warned
+  expect warnings.has(remarks.Remark { line: 2, message: swallowed }) == is_warned
 }
 
 // A column that the command doesn't use, with its cells in two rows.
@@ -287,7 +293,7 @@ test "each column is used, empty or warned of, from left to right" (extras: List
   var columns: List<Extra?> = [none, none, none]
   for (extra, place) in extras { columns.insert(Int(place) % (columns.size + 1), extra) }
 
-  var used: List<Text> = ["end", "start", "name"], expected = List<Remark>()
+  var used: List<Text> = ["end", "start", "name"], expected = List<remarks.Remark>()
   var headings = List<Text>(), first = List<Text>(), second = List<Text>()
   for at, column in columns {
     heading: Text = column?.heading else used.pop() else panic("three columns are used")
@@ -297,9 +303,12 @@ test "each column is used, empty or warned of, from left to right" (extras: List
     second.push(column?.second else task)
 
     if heading == "cost" {
-      expected.push(Remark { line: 2, message: "the column \"cost\" isn't used" })
+      expected.push(remarks.Remark { line: 2, message: "the column \"cost\" isn't used" })
     } else if column?.is_filled == true {
-      expected.push(Remark { line: 2, message: "column {at + 1} has no heading, and isn't used" })
+      expected.push(remarks.Remark {
+        line: 2,
+        message: "column {at + 1} has no heading, and isn't used",
+      })
     }
   }
 
