@@ -1,6 +1,8 @@
 // Reads the spreadsheet of tasks, and checks each row by itself.
 import csv
 import time
+import ./dropped { Dropped }
+import ./headings { Column, Headings }
 import ./plain_text { shows_nothing, tidy, visible }
 import ./remarks { Refusal, Remark }
 import ./span { Span }
@@ -20,26 +22,10 @@ pub data Row {
 
 pub data Sheet { rows: List<Row>, has_progress: Bool, warnings: List<Remark> }
 
-table Column    | is_required: Bool {
-  id            | false
-  name          | true
-  team          | false
-  parent        | false
-  start         | true
-  end           | true
-  planned_start | false
-  planned_end   | false
-  progress      | false
-}
-
-// What the columns are called, in lower case and with underscores for spaces.
-data Headings { line: Int, names: List<Text> }
-
 // One row of the file, under its headings.
 data Cells { line: Int, headings: [Text], texts: [Text] }
 
 const separators: List<csv.Separator> = [',', ';', '\t', '|']
-const line_breaks = ascii_set("\r\n")
 
 // Fails with a Refusal if the file has a mistake.
 pub fn read(bytes: [u8]) -> Sheet {
@@ -51,44 +37,19 @@ pub fn read(bytes: [u8]) -> Sheet {
     fail Refusal { warnings: [], mistakes: [not_csv(e)] }
   }
 
-  var is_filled = List.filled(headings.names.size, false)
-  if headings.mistake() is some(mistake) {
-    fail Refusal { warnings: column_warnings(headings, is_filled), mistakes: [mistake] }
+  var dropped = Dropped(headings, separator)
+  (rows, mistakes) = match headings.mistake() {
+    some(mistake) => ([], [mistake])
+    none => read_rows(edit reader, headings, edit dropped)
   }
 
-  var rows = List<Row>(), mistakes = List<Remark>(), row_warnings = List<Remark>()
-  loop {
-    has_row = reader.next() catch e {
-      // There's no telling where the next row begins.
-      mistakes.push(not_csv(e))
-      break
-    }
-
-    if not has_row { break }
-    cells = Cells { line: reader.line, headings: headings.names, texts: reader.row }
-    if cells.fit_headings() {
-      for at, cell in cells.texts { is_filled[at] = is_filled[at] or not shows_nothing(cell) }
-      if may_have_swallowed_tasks(cells, separator) {
-        message = "a quoted cell runs over several lines, and may have swallowed tasks"
-        row_warnings.push(Remark { line: cells.line, message })
-      }
-    }
-
-    if is_empty_row(cells.texts) { continue }
-    row = read_row(cells) catch mistake {
-      mistakes.push(mistake)
-      continue
-    }
-
-    rows.push(row)
-  }
-
-  warnings = column_warnings(headings, is_filled) + row_warnings
-  if not mistakes.is_empty() { fail Refusal { warnings, mistakes } }
-  Sheet { rows, has_progress: headings.has(:progress), warnings }
+  found = Sheet { rows, has_progress: headings.has(:progress), warnings: dropped.warnings() }
+  if not mistakes.is_empty() { fail found.refusal(mistakes) }
+  found
 }
 
-// Returns the failure for mistakes that are found after the sheet is read. It keeps the warnings.
+// Returns the failure for any mistakes that are found once the headings are read. It keeps all of
+// the sheet's warnings.
 pub fn Sheet.refusal(self, take mistakes: List<Remark>) -> Refusal {
   Refusal { warnings: @warnings, mistakes }
 }
@@ -113,78 +74,51 @@ fn separator_of(text: Str) -> csv.Separator {
   csv.guess_separator(text)
 }
 
-fn next_filled_row(edit reader: csv.Reader) -> Bool {
+// The headings are the first row that isn't empty.
+fn read_headings(edit reader: csv.Reader) -> Headings {
   while reader.next() {
-    if not is_empty_row(reader.row) { return true }
+    if not is_empty_row(reader.row) { return Headings(reader.line, reader.row) }
   }
 
-  false
+  Headings(1, [])
+}
+
+// Returns the sound rows, and the first mistake of each other row, so that they can all be mended
+// at once.
+fn read_rows(
+  edit reader: csv.Reader,
+  headings: Headings,
+  edit dropped: Dropped,
+) -> (List<Row>, List<Remark>) {
+  var rows = List<Row>(), mistakes = List<Remark>()
+  loop {
+    has_row = reader.next() catch e {
+      // There's no telling where the next row begins.
+      return (rows, mistakes + [not_csv(e)])
+    }
+
+    if not has_row { return (rows, mistakes) }
+
+    // This comes before any row is passed over. A bad row keeps its warnings, and ditto marks
+    // between tabs can make a row that looks empty.
+    dropped.check_row(reader.line, reader.row)
+    if is_empty_row(reader.row) { continue }
+
+    cells = Cells { line: reader.line, headings: headings.names, texts: reader.row }
+    row = read_row(cells) catch mistake {
+      mistakes.push(mistake)
+      continue
+    }
+
+    rows.push(row)
+  }
 }
 
 fn is_empty_row(texts: [Text]) -> Bool { texts.all(text => shows_nothing(text)) }
 
-fn read_headings(edit reader: csv.Reader) -> Headings {
-  if not next_filled_row(edit reader) { return Headings { line: 1, names: [] } }
-  names = reader.row.map(heading => visible(tidy(heading)).lower_ascii().replace(" ", "_"))
-  Headings { line: reader.line, names }
-}
-
-fn Headings.missing_column(self) -> Column? {
-  Column.all.first_where(column => column.is_required and not @has(column))
-}
-
-fn Headings.has(self, column: Column) -> Bool { @names.any(name => name == column.name) }
-
-// Returns the first thing that's wrong with the headings, if anything is.
-fn Headings.mistake(self) -> Remark? {
-  if @missing_column() is some(column) {
-    return Remark { line: @line, message: "there's no column called {column.name}" }
-  }
-
-  repeated = try Column.all.first_where(column => @names.count(name => name == column.name) > 1)
-  Remark { line: @line, message: "more than one column is called {repeated.name}" }
-}
-
-// Warns of each column that's dropped, since a `planned_end` that's misspelled or left out of the
-// headings would otherwise hide every slip.
-fn column_warnings(headings: Headings, is_filled: [Bool]) -> List<Remark> {
-  var messages = List<Text>()
-  for at, name in headings.names {
-    if name.is_empty() {
-      if is_filled[at] {
-        messages.push("column {at + 1} has no heading, and isn't used")
-      }
-    } else if Column.from_name(name) is none {
-      messages.push("the column \"{name}\" isn't used")
-    }
-  }
-
-  messages.map(message => Remark { line: headings.line, message })
-}
-
-// Two ditto marks (") are sound CSV for one cell that holds all that's between them. More of them
-// can share a row's separators among several cells, so those cells are also judged together.
-fn may_have_swallowed_tasks(cells: Cells, separator: csv.Separator) -> Bool {
-  together = cells.texts.filter(text => could_be_between_dittos(text, separator)).join("")
-  could_hold_a_row(together, separator, cells.headings.size)
-    or cells.texts.any(text => could_hold_a_row(text, separator, cells.headings.size))
-}
-
-fn could_hold_a_row(text: Str, separator: csv.Separator, columns: Size) -> Bool {
-  text.find_in(line_breaks) is not none
-    and text.bytes.count(byte => byte == separator) >= columns - 1
-}
-
-// A ditto mark is all of its cell, so a separator or a line break comes next to it.
-fn could_be_between_dittos(text: Str, separator: csv.Separator) -> Bool {
-  bytes = text.trim_chars(" ").bytes
-  not bytes.is_empty()
-    and [bytes[0], bytes[bytes.size - 1]].all(byte => byte == separator or line_breaks.has(byte))
-}
-
 // Fails with the row's first mistake.
 fn read_row(cells: Cells) -> Row {
-  if not cells.fit_headings() {
+  if cells.texts.size != cells.headings.size {
     fail cells.mistake("a row has a different number of cells than the header")
   }
 
@@ -231,8 +165,6 @@ fn read_progress(cells: Cells) -> Percent? {
 }
 
 fn Cells.mistake(self, message: Str) -> Remark { Remark { line: @line, message } }
-
-fn Cells.fit_headings(self) -> Bool { @texts.size == @headings.size }
 
 // A column that's left out reads as empty.
 fn Cells.get(self, column: Column) -> Text {
