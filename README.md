@@ -86,7 +86,7 @@ the rules about labels rely on. The proofs don't rule out a crash.
   to a subtask. A summary with none runs its shadow from its children's earliest planned start to
   their latest planned end, or has no shadow if they have none. The search for the first subtask
   that's planned outside its summary is proved, but that a warning follows is only tested.
-  (`project.from_sheet`, `project.first_planned_outside`)
+  (`project.from_sheet`, `summary_warnings.first_planned_outside`)
 - **Progress.** A summary's progress is the average over the tasks below it that have no subtasks,
   weighted by their days, and rounded down only at the end. So is the project's. Neither is at 100
   while any task below it is unfinished. (`plan.Plan`, `plan.Plan.progress`, `work.Work.percent`,

@@ -99,7 +99,7 @@ test "an invisible character changes no heading, team or date, wherever it is" {
   [a, b] = found.plan.tasks else panic("there are two rows")
   expect found.warnings.is_empty()
   expect a.about.team == b.about.team and a.about.team.replace(hidden, "") == "Site"
-  expect a.current == b.current and dates(a.current) == "2027-01-04 to 2027-01-08"
+  expect a.current == b.current and "{a.current.first_date()},{a.current.last_date()}" == days
 }
 
 test "teams that look different stay apart" {

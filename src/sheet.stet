@@ -20,6 +20,8 @@ pub data Row {
   progress: Percent? = none,
 }
 
+pub fn Row.remark(self, message: Str) -> Remark { Remark { line: @line, message } }
+
 pub data Sheet { rows: List<Row>, has_progress: Bool, warnings: List<Remark> }
 
 // One row of the file, under its headings.
