@@ -96,8 +96,19 @@ fn in_circles(parents: [Size?]) -> List<Size> {
   found
 }
 
+// Orders the rows so that each comes before its parent.
+pub fn Links.children_first(self) -> List<Size> {
+  claim has_no_repeats(result)
+    and (every at in 0..@parents.size { result.has(at) })
+    and every step, at in result {
+      at < @parents.size and if @parents[at] is some(parent) { result[step + 1..].has(parent) }
+    }
+
+  @parents_first().reversed()
+}
+
 // Orders the rows so that each comes after its parent.
-pub fn Links.parents_first(self) -> List<Size> {
+fn Links.parents_first(self) -> List<Size> {
   claim has_no_repeats(result)
     and (every at in 0..@parents.size { result.has(at) })
     and every step, at in result {

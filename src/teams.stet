@@ -8,16 +8,16 @@ const no_team = "No team"
 const mixed_teams = "Across teams"
 
 // Returns a team for each row: its own, or else its nearest ancestor's, or else one that goes by
-// its children's. In `top_down`, each row comes after its parent.
-pub fn choose_teams(rows: [Row], links: Links, top_down: [Size]) -> List<Text> {
+// its children's. In `order`, each row comes before its parent.
+pub fn choose_teams(rows: [Row], links: Links, order: [Size]) -> List<Text> {
   spellings = Spellings(rows)
   var given = rows.map(row => if row.team.is_empty() { none } else { some(spellings.of(row.team)) })
-  for at in top_down {
+  for at in reverse order {
     if given[at] is none and links.parents[at] is some(parent) { given[at] = given[parent] }
   }
 
   var teams = List.filled(rows.size, Text())
-  for at in reverse top_down {
+  for at in order {
     teams[at] = given[at].take()
       else spellings.of(team_from_below(links.children[at].map(child => teams[child])))
   }
