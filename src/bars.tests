@@ -1,22 +1,9 @@
 import ./marks
-import ./plan { About }
+import ./samples { days, scale, task_called }
 import ./span { Span }
-import ./work { Work }
-
-fn days(start: Int, end: Int) -> Span { Span { start, end } }
-
-// Each day is five points wide.
-const scale = Scale { window: Span { start: 0, end: 100 }, full_days: 100, width: 50_000 }
 
 fn drawn(current: Span, planned: Span?, children: [Size] = []) -> Text {
-  task = Task {
-    about: About { line: 2, name: "Dig", team: "Site" },
-    children,
-    current,
-    planned,
-    work: Work.of(current, 0),
-  }
-
+  task = Task { ..task_called("Dig", current, planned), children }
   mark = marks.mark(0, task, "", scale) else panic("the task is in the window")
   draw(task, mark, scale, 0, :blue).xml()
 }

@@ -1,4 +1,4 @@
-fn days(start: Int, end: Int) -> Span { Span { start, end } }
+import ./samples { days }
 
 test "a break moves to a gap between tasks" {
   tasks = [days(0, 87), days(10, 87), days(87, 160), days(70, 120)]

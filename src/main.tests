@@ -2,6 +2,7 @@
 import sim
 import server/scenarios { CommandResult, check_concurrent, read_file, run_command, write_file }
 import ./printed
+import ./samples { one_week, swallowed }
 
 const tasks = """
   id,name,team,parent,start,end,planned_start,planned_end
@@ -443,8 +444,6 @@ test "whatever fails, old and new pages are never mixed, and the next run mends 
 
 fn warning(line: Int, message: Str) -> Text { "schedule-bars: warning: line {line}: {message}\n" }
 
-const swallowed = "a quoted cell runs over several lines, and may have swallowed tasks"
-
 test "ditto marks that swallow tasks get a warning" with scenarios {
   with_tool(() => {
     write_file(
@@ -521,19 +520,18 @@ test "a refused file gets its warnings first, and leaves the folder alone" with 
   })
 }
 
-const days = "2027-01-04,2027-01-08"
 const long_note = "\",,,,,,,\n\""
 
 // A row for each stage at which a row can be refused.
-table Fault      | row: Text              | message: Str {
-  stray_quote    | ",6\" pipe,,{days},,," | "an unquoted cell contains a quote"
-  short_row      | ",Pour"                | "a row has a different number of cells than the header"
-  no_name        | ",,,{days},,,"         | "the task has no name"
-  bad_date       | ",Pour,,soon,,,,"      | "start \"soon\" isn't a date such as 2027-03-31"
-  repeated_id    | "1,Pour,,{days},,,"    | "the id \"1\" is already used on line 2"
-  unknown_parent | ",Pour,9,{days},,,"    | "the parent \"9\" isn't the id of any task"
-  no_dates       | ",Pour,,,,,,"          | "a task with no subtasks needs a start and an end"
-  circle         | "2,Pour,2,{days},,,"   | "the task is its own ancestor"
+table Fault      | row: Text                  | message: Str {
+  stray_quote    | ",6\" pipe,,{one_week},,," | "an unquoted cell contains a quote"
+  short_row      | ",Pour"                    | "a row has a different number of cells than the header"
+  no_name        | ",,,{one_week},,,"         | "the task has no name"
+  bad_date       | ",Pour,,soon,,,,"          | "start \"soon\" isn't a date such as 2027-03-31"
+  repeated_id    | "1,Pour,,{one_week},,,"    | "the id \"1\" is already used on line 2"
+  unknown_parent | ",Pour,9,{one_week},,,"    | "the parent \"9\" isn't the id of any task"
+  no_dates       | ",Pour,,,,,,"              | "a task with no subtasks needs a start and an end"
+  circle         | "2,Pour,2,{one_week},,,"   | "the task is its own ancestor"
 }
 
 fn unnamed(column: Int) -> Text { warning(1, "column {column} has no heading, and isn't used") }
@@ -553,9 +551,9 @@ test "whatever is wrong with a row, all that was read gets its warnings" with sc
     () => expect_refusal(
       [
         "id,name,parent,start,end,cost,,",
-        "1,Dig,,{days},{long_note},x,",
+        "1,Dig,,{one_week},{long_note},x,",
         fault.row,
-        ",Roof,,{days},{long_note},,x",
+        ",Roof,,{one_week},{long_note},,x",
       ],
       if fault is :stray_quote {
         [cost, unnamed(7), warning(2, swallowed)]
@@ -581,13 +579,13 @@ test "a file that's refused before any row still has its unknown columns named" 
 test "a bad row's own cells get warnings, unless there are too many or too few" with scenarios {
   with_tool(() => {
     expect_refusal(
-      ["name,start,end,", ",{days},{long_note}"],
+      ["name,start,end,", ",{one_week},{long_note}"],
       [unnamed(4), warning(2, swallowed)],
       2,
       Fault.no_name.message,
     )
     expect_refusal(
-      ["name,start,end,,", "Dig,{days},{long_note}{each("", ",x,x")}"],
+      ["name,start,end,,", "Dig,{one_week},{long_note}{each("", ",x,x")}"],
       [],
       2,
       Fault.short_row.message,

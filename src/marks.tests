@@ -1,21 +1,7 @@
-import ./plan { About }
-import ./work { Work }
-
-fn days(start: Int, end: Int) -> Span { Span { start, end } }
-
-// Each day is five points wide.
-const scale = Scale { window: Span { start: 0, end: 100 }, full_days: 100, width: 50_000 }
+import ./samples { days, scale, task_called }
 
 fn marked(name: Str, current: Span, planned: Span? = none, note: Str = "") -> Mark {
-  task = Task {
-    about: About { line: 2, name, team: "Site" },
-    children: [],
-    current,
-    planned,
-    work: Work.of(current, 0),
-  }
-
-  mark(0, task, note, scale) else panic("the task is in the window")
+  mark(0, task_called(name, current, planned), note, scale) else panic("the task is in the window")
 }
 
 fn Mark.texts(self) -> List<Text> { @words.map(part => part.text) }
@@ -55,15 +41,7 @@ test "a shadow whose bar is on another page says where it went" {
 }
 
 test "progress and a flag come between the slip and the notes, and outlast the name" {
-  task = Task {
-    about: About { line: 2, name: "W".repeat(200), team: "Site" },
-    children: [],
-    current: days(100, 110),
-    planned: days(80, 90),
-    work: Work.of(days(100, 110), 40),
-    flag: :overdue,
-  }
-
+  task = Task { ..task_called("W".repeat(200), days(100, 110), days(80, 90), 40), flag: :overdue }
   found = mark(0, task, "in Ground", scale) else panic("the shadow is in the window")
   expect found.texts()[0].ends_with("W…") and found.label.width() <= scale.width
   expect found.texts()[1..] == ["+20d", "40%", "overdue", "now starts 11 Apr 1970", "in Ground"]

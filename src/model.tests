@@ -1,5 +1,5 @@
-// Makes random projects, and works out from NOTES.md what their tasks' dates, teams and progress
-// should be. It shares no code with the program.
+// Makes random projects, and works out from README.md and NOTES.md what their tasks' dates, teams
+// and progress should be. It shares no code with the program.
 import random
 import time
 

@@ -1,6 +1,4 @@
-fn days(start: Int, end: Int) -> Span { Span { start, end } }
-
-fn called(name: Str) -> About { About { line: 2, name, team: "Site" } }
+import ./samples { called, days }
 
 test "summaries roll up through every level" {
   var plan = Plan()

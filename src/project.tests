@@ -1,10 +1,9 @@
 import random
-import ./remarks
+import ./samples { one_week }
 
 const headings = "id,name,team,parent,start,end\n"
-const days = "2027-01-04,2027-01-08"
 
-fn lines_of(remarks: [remarks.Remark]) -> List<Text> {
+fn lines_of(remarks: [Remark]) -> List<Text> {
   remarks.map(remark => "{remark.line}: {remark.message}")
 }
 
@@ -50,69 +49,70 @@ test "a subtask that's planned even a day outside its summary's plan gets a warn
     ("0001-01-01,9999-12-31", true),
     ("2027-03-01,2027-03-01", true),
   )
-  expect planning_warnings(["1,Phase,,,,2027-02-01,2027-02-10", "2,Dig,1,{days},{planned}"])
+  expect planning_warnings(["1,Phase,,,,2027-02-01,2027-02-10", "2,Dig,1,{one_week},{planned}"])
     == if is_outside { [outside(2, "Dig", "2027-02-01 to 2027-02-10")] } else { [] }
 }
 
 test "a child that's a summary is judged by its shadow, and not by what's below it" {
-  (shell, line, name) = each((",", 2, "Shell"), (days, 3, "Frame"))
+  (shell, line, name) = each((",", 2, "Shell"), (one_week, 3, "Frame"))
   rows: List<Text> = [
-    "1,Build,,,,{days}",
+    "1,Build,,,,{one_week}",
     "2,Shell,1,,,{shell}",
-    "3,Frame,2,{days},2027-01-04,2027-01-09",
+    "3,Frame,2,{one_week},2027-01-04,2027-01-09",
   ]
   expect planning_warnings(rows) == [outside(line, name, "2027-01-04 to 2027-01-08")]
 }
 
 test "a summary's own progress is ignored, with a warning if it's another figure" {
   (cell, is_overruled) = each(("", false), ("40%", false), ("0", true), ("100", true))
-  project = read("id,name,parent,start,end,progress\n1,Phase,,,,{cell}\n2,Dig,1,{days},40")
+  project = read("id,name,parent,start,end,progress\n1,Phase,,,,{cell}\n2,Dig,1,{one_week},40")
   expect project.plan.tasks.map(task => task.progress()) == [40, 40]
   expect lines_of(project.warnings)
     == if is_overruled { ["2: the summary's progress is 40%, as its subtasks' is"] } else { [] }
 }
 
 test "a blank team comes from above, or else from below" {
-  expect teams_in(["1,A,Site,,,", "2,B,,1,,", "3,C,,2,{days}", "4,D,Legal,2,{days}"])
+  expect teams_in(["1,A,Site,,,", "2,B,,1,,", "3,C,,2,{one_week}", "4,D,Legal,2,{one_week}"])
     == ["Site", "Site", "Site", "Legal"]
-  expect teams_in(["1,A,,,,", "2,B,Site,1,{days}", "3,C,SITE,1,{days}"]) == ["Site", "Site", "Site"]
-  expect teams_in(["1,A,,,,", "2,B,Site,1,{days}", "3,C,,1,{days}"])
+  expect teams_in(["1,A,,,,", "2,B,Site,1,{one_week}", "3,C,SITE,1,{one_week}"])
+    == ["Site", "Site", "Site"]
+  expect teams_in(["1,A,,,,", "2,B,Site,1,{one_week}", "3,C,,1,{one_week}"])
     == ["Across teams", "Site", "No team"]
 }
 
 test "a team that's chosen for a task is spelled as the file spells it" {
-  expect teams_in(["1,A,,,,", "2,B,no team,1,{days}", "3,C,,1,{days}"])
+  expect teams_in(["1,A,,,,", "2,B,no team,1,{one_week}", "3,C,,1,{one_week}"])
     == ["no team", "no team", "no team"]
-  expect teams_in(["1,A,,,,", "2,B,ACROSS TEAMS,1,{days}", "3,C,Site,1,{days}"])
+  expect teams_in(["1,A,,,,", "2,B,ACROSS TEAMS,1,{one_week}", "3,C,Site,1,{one_week}"])
     == ["ACROSS TEAMS", "ACROSS TEAMS", "Site"]
 }
 
 test "an invisible character doesn't split a team" {
-  expect teams_in(["1,A,Site,,{days}", "2,B,Site\u{200b},,{days}"]) == ["Site", "Site"]
+  expect teams_in(["1,A,Site,,{one_week}", "2,B,Site\u{200b},,{one_week}"]) == ["Site", "Site"]
 }
 
 test "an invisible character changes no heading, team or date, wherever it is" {
-  template = "name,team,start,end\nA,Site,{days}\nB,Site,{days}"
+  template = "name,team,start,end\nA,Site,{one_week}\nB,Site,{one_week}"
   hidden = each("\u{ad}", "\u{200b}", "\u{200d}", "\u{200e}", "\u{202c}", "\u{2060}", "\u{feff}")
   at = each(0..=template.size)
   found = read(template[..at] + hidden + template[at..])
   [a, b] = found.plan.tasks else panic("there are two rows")
   expect found.warnings.is_empty()
   expect a.about.team == b.about.team and a.about.team.replace(hidden, "") == "Site"
-  expect a.current == b.current and "{a.current.first_date()},{a.current.last_date()}" == days
+  expect a.current == b.current and "{a.current.first_date()},{a.current.last_date()}" == one_week
 }
 
 test "teams that look different stay apart" {
   england = "🏴\u{e0067}\u{e0062}\u{e0065}\u{e006e}\u{e0067}\u{e007f}"
   wales = "🏴\u{e0067}\u{e0062}\u{e0077}\u{e006c}\u{e0073}\u{e007f}"
   (a, b) = each(("A B", "AB"), ("Resume", "Résumé"), (england, wales))
-  expect teams_in(["1,A,{a},,{days}", "2,B,{b},,{days}"]) == [a, b]
+  expect teams_in(["1,A,{a},,{one_week}", "2,B,{b},,{one_week}"]) == [a, b]
 }
 
 test "broken links are reported" {
   expect mistakes_in([]) == ["1: there are no tasks under the headings"]
-  expect mistakes_in([",A,,,{days}", ",B,,,{days}"]).is_empty()
-  expect mistakes_in(["1,A,,9,{days}", "1,B,,,{days}", "2,C,,,,"]) == [
+  expect mistakes_in([",A,,,{one_week}", ",B,,,{one_week}"]).is_empty()
+  expect mistakes_in(["1,A,,9,{one_week}", "1,B,,,{one_week}", "2,C,,,,"]) == [
     "2: the parent \"9\" isn't the id of any task",
     "3: the id \"1\" is already used on line 2",
     "4: a task with no subtasks needs a start and an end",
@@ -120,8 +120,8 @@ test "broken links are reported" {
 }
 
 test "a circle is reported at each task that's in it" {
-  expect mistakes_in(["1,A,,1,{days}"]) == ["2: the task is its own ancestor"]
-  expect mistakes_in(["1,Below,,2,{days}", "2,B,,3,,", "3,C,,2,,"])
+  expect mistakes_in(["1,A,,1,{one_week}"]) == ["2: the task is its own ancestor"]
+  expect mistakes_in(["1,Below,,2,{one_week}", "2,B,,3,,", "3,C,,2,,"])
     == ["3: the task is its own ancestor", "4: the task is its own ancestor"]
 }
 
@@ -173,7 +173,7 @@ test "one run lists just the rows with a wrong id, a wrong parent or missing dat
     has_dates: rng.below(5) > 0,
   })
 
-  lines = rows.map(row => "{row.id},A,,{row.parent},{if row.has_dates { days } else { "," }}")
+  lines = rows.map(row => "{row.id},A,,{row.parent},{if row.has_dates { one_week } else { "," }}")
   expect mistakes_in(lines)
     == List.filled_by(count, at => link_mistakes(rows, at)).flat_map(each => each)
 }

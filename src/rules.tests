@@ -1,10 +1,10 @@
-// Checks the rules in NOTES.md from end to end: a random project goes in as CSV, and the SVG pages
-// that come out are compared with a model that shares no code with the program.
+// Checks the rules in README.md and NOTES.md from end to end: a random project goes in as CSV, and
+// the SVG pages that come out are compared with a model that shares no code with the program.
 import time
 import ./chart { Chart }
 import ./missed
 import ./model { Days, Item, ProjectKind, as_csv, outer, random_items }
-import ./pages
+import ./pages { lay_out }
 import ./paper { Paper }
 import ./printed { Drawn, Printed, Shape, read_page }
 import ./project
@@ -50,39 +50,39 @@ fn check_chart(given: [Item], size: Paper, across: Int?, as_of: Int? = none) {
   whole = outer(items.map(item => item.days())) else panic("there are tasks")
   asked = across.map(count => min(count, whole.1 - whole.0))
   count = asked else min((whole.1 - whole.0).ceil_div(usual_days(size)), items.size.ceil_div(50))
-  drawing = Chart { title: "Test", plan, layout: pages.lay_out(plan, size, asked) }
-  sheets = List.filled_by(drawing.layout.pages.size, at => read_page(drawing.draw(at)))
+  drawing = Chart { title: "Test", plan, layout: lay_out(plan, size, asked) }
+  pages = List.filled_by(drawing.layout.pages.size, at => read_page(drawing.draw(at)))
 
-  var windows = sheets.map(sheet => (sheet.start, sheet.end))
+  var windows = pages.map(page => (page.start, page.end))
   windows.dedup()
   expect plan.progress() == model.progress_below(given, none)
   expect windows.size == count and outer(windows) == whole
   check_breaks(windows, whole, items)
 
   longest = windows.map(window => window.1 - window.0).max() else panic("there's a window")
-  for index, sheet in sheets {
-    expect sheet.number == "Page {index + 1} of {sheets.size}"
-    ruler = Ruler { start: sheet.start, end: sheet.end, days: longest, width: size.width - 5600 }
-    check_spacing(sheet, size)
-    check_calendar(sheet, ruler)
-    check_status_date(sheet, ruler, as_of)
-    check_headings(sheets, index, items)
-    check_key(sheet, sheets, size)
-    check_frames(sheet, items)
-    for task in sheet.tasks {
-      expect sheet.team_at(name_of(task)) == items[id_of(task)].team
+  for index, page in pages {
+    expect page.number == "Page {index + 1} of {pages.size}"
+    ruler = Ruler { start: page.start, end: page.end, days: longest, width: size.width - 5600 }
+    check_spacing(page, size)
+    check_calendar(page, ruler)
+    check_status_date(page, ruler, as_of)
+    check_headings(pages, index, items)
+    check_key(page, pages, size)
+    check_frames(page, items)
+    for task in page.tasks {
+      expect page.team_at(name_of(task)) == items[id_of(task)].team
       check_shapes(task, items, ruler)
       check_done_edge(task, items, ruler)
       check_label(task, items, ruler)
-      check_badge(task, sheet)
+      check_badge(task, page)
     }
   }
 
   for window in windows {
-    check_window(sheets.filter(sheet => sheet.start == window.0), window, items)
+    check_window(pages.filter(page => page.start == window.0), window, items)
   }
 
-  expect missed.lines(plan, drawing.layout) == flagged_lines(sheets, items)
+  expect missed.lines(plan, drawing.layout) == flagged_lines(pages, items)
 }
 
 fn check_plan_warnings(warnings: [Remark], items: [Item]) {
@@ -95,14 +95,14 @@ fn check_plan_warnings(warnings: [Remark], items: [Item]) {
 }
 
 // Finds each flagged task's page as a reader would, by looking for its bar on the day it was due.
-fn flagged_lines(sheets: [Printed], items: [Item]) -> List<Text> {
+fn flagged_lines(pages: [Printed], items: [Item]) -> List<Text> {
   var lines = List<(Int, Int, Text)>()
   for at, item in items {
     if item.flag.is_empty() { continue }
     due = if item.flag == "overdue" { item.current.1 - 1 } else { item.current.0 }
-    index = sheets.find_where(
-      sheet => sheet.start <= due < sheet.end
-        and sheet.tasks.any(task => id_of(task) == at and task.shape("bar") is not none)
+    index = pages.find_where(
+      page => page.start <= due < page.end
+        and page.tasks.any(task => id_of(task) == at and task.shape("bar") is not none)
     ) else panic("no page has the task's bar on that day")
     date = time.Date.from_day_number(due)
     lines.push(
@@ -114,8 +114,8 @@ fn flagged_lines(sheets: [Printed], items: [Item]) -> List<Text> {
 }
 
 // The pages of one stretch of time have all of its tasks and lanes, and no others.
-fn check_window(sheets: [Printed], window: Days, items: [Item]) {
-  named = sheets.flat_map(sheet => sheet.tasks.map(task => id_of(task)))
+fn check_window(pages: [Printed], window: Days, items: [Item]) {
+  named = pages.flat_map(page => page.tasks.map(task => id_of(task)))
   var busy_teams = Set<Text>()
   for at, item in items {
     times = named.count(id => id == at)
@@ -126,30 +126,30 @@ fn check_window(sheets: [Printed], window: Days, items: [Item]) {
   }
 
   teams = Set.of(items.sorted_by(item => item.rank).map(item => item.team)).keys()
-  var lanes = sheets.flat_map(sheet => sheet.headings.map(heading => heading.team))
+  var lanes = pages.flat_map(page => page.headings.map(heading => heading.team))
   lanes.dedup()
   expect lanes == teams.filter(team => busy_teams.has(team))
 
-  for sheet in sheets {
-    expect sheet.calendar.any(shape => shape.class == "empty") == named.is_empty()
-    expect not sheet.tasks.is_empty() or sheets.size == 1
+  for page in pages {
+    expect page.calendar.any(shape => shape.class == "empty") == named.is_empty()
+    expect not page.tasks.is_empty() or pages.size == 1
   }
 }
 
-fn check_headings(sheets: [Printed], index: Size, items: [Item]) {
-  sheet = sheets[index]
-  for heading in sheet.headings {
+fn check_headings(pages: [Printed], index: Size, items: [Item]) {
+  page = pages[index]
+  for heading in page.headings {
     team = heading.team
-    first = sheets.find_where(other => other.start == sheet.start and has_lane(other, team))
+    first = pages.find_where(other => other.start == page.start and has_lane(other, team))
     counts = status(items, team)
     expect heading.status == if first == index { counts } else { "continued · {counts}" }
 
     var signs = List<Text>()
-    if sheets.find_where(other => other.end == sheet.start and has_lane(other, team)) is some(at) {
+    if pages.find_where(other => other.end == page.start and has_lane(other, team)) is some(at) {
       signs.push("earlier on page {at + 1}")
     }
 
-    if sheets.find_where(other => other.start == sheet.end and has_lane(other, team)) is some(at) {
+    if pages.find_where(other => other.start == page.end and has_lane(other, team)) is some(at) {
       signs.push("later on page {at + 1}")
     }
 
@@ -157,7 +157,7 @@ fn check_headings(sheets: [Printed], index: Size, items: [Item]) {
   }
 }
 
-fn has_lane(sheet: Printed, team: Str) -> Bool { sheet.headings.any(each => each.team == team) }
+fn has_lane(page: Printed, team: Str) -> Bool { page.headings.any(each => each.team == team) }
 
 fn status(items: [Item], team: Str) -> Text {
   members = List.filled_by(items.size, at => at).filter(at => items[at].team == team)
@@ -210,14 +210,14 @@ const units: List<Unit> =
   [Unit.day, :week] + [1, 3, 12, 60, 240, 300, 1200].map(n => Unit.months(n))
 
 // Each of the two tiers marks out some unit, and the upper one's lines go on down the chart.
-fn check_calendar(sheet: Printed, ruler: Ruler) {
-  shapes = sheet.calendar
+fn check_calendar(page: Printed, ruler: Ruler) {
+  shapes = page.calendar
   uprights = shapes.filter(shape => shape.class == "line" and shape.left == shape.right)
   [upper, lower, chart] = Set.of(uprights.map(line => line.top)).keys().sorted()
     else panic("lines begin at three heights")
   expect lines_from(upper, uprights) == lines_from(chart, uprights) + [ruler.x(ruler.end)]
 
-  lowest = sheet.tasks.map(task => name_of(task).bottom).max() else chart
+  lowest = page.tasks.map(task => name_of(task).bottom).max() else chart
   expect uprights.all(line => line.top == upper or line.bottom >= lowest)
 
   for (top, bottom, lines_top) in [(upper, lower, chart), (lower, chart, lower)] {
@@ -277,38 +277,39 @@ fn Unit.names(self, date: time.Date) -> List<Text> {
 }
 
 // The line runs from the calendar to the last task, and only breaks off where there are words.
-fn check_status_date(sheet: Printed, ruler: Ruler, as_of: Int?) {
-  expect sheet.as_of == (as_of.map(day => "Status on {date_text(day)}") else "")
-  expect sheet.date_line.is_empty() != (as_of is some(day) and ruler.start <= day < ruler.end)
-  if sheet.date_line.is_empty() { return }
+fn check_status_date(page: Printed, ruler: Ruler, as_of: Int?) {
+  expect page.as_of == (as_of.map(day => "Status on {date_text(day)}") else "")
+  expect page.date_line.is_empty() != (as_of is some(day) and ruler.start <= day < ruler.end)
+  if page.date_line.is_empty() { return }
 
   day = as_of else panic("only a date has a line")
-  for shape in sheet.date_line {
+  for shape in page.date_line {
     expect shape.left + shape.right == 2 * ruler.x(day) and shape.right - shape.left >= 100
-    expect shape.fill == ink_of("name") and shape.bottom < sheet.foot
-    expect not sheet.words.any(words => words.overlaps(shape))
+    expect shape.fill == ink_of("name") and shape.bottom < page.foot
+    expect not page.words.any(words => words.overlaps(shape))
   }
 
-  strokes = sheet.date_line.filter(shape => shape.class == "stroke")
-  beside = sheet.words.filter(words => words.left - 250 < ruler.x(day) < words.right + 250)
-  lowest = sheet.tasks.map(task => name_of(task).bottom).max() else 50_000
+  strokes = page.date_line.filter(shape => shape.class == "stroke")
+  beside = page.words.filter(words => words.left - 250 < ruler.x(day) < words.right + 250)
+  lowest = page.tasks.map(task => name_of(task).bottom).max() else 50_000
   for y in 7600..lowest by 50 {
     expect (strokes + beside).any(shape => shape.top <= y <= shape.bottom)
   }
 }
 
-// The key has just the new marks that the run uses, between the chart and the paper's edge.
-fn check_key(sheet: Printed, sheets: [Printed], size: Paper) {
-  expect sheet.key_has("done", "") == sheets.any(each => each.chart_has("done", ""))
-  expect sheet.key_has("stroke", "") == sheets.any(each => not each.date_line.is_empty())
+// The key has just those marks of progress and status that the run uses. It lies between the chart
+// and the paper's edge.
+fn check_key(page: Printed, pages: [Printed], size: Paper) {
+  expect page.key_has("done", "") == pages.any(each => each.chart_has("done", ""))
+  expect page.key_has("stroke", "") == pages.any(each => not each.date_line.is_empty())
   for flag in ["overdue", "late to start"] {
-    expect sheet.key_has("flag", flag) == sheets.any(each => each.chart_has("flag", flag))
+    expect page.key_has("flag", flag) == pages.any(each => each.chart_has("flag", flag))
   }
 
-  for shape in sheet.key {
+  for shape in page.key {
     expect 7600 + 1600 * size.rows() < shape.top and shape.bottom <= size.height - 1800
     expect 0 <= shape.left and shape.right < size.width - 15_000
-    expect sheet.words.all(
+    expect page.words.all(
       words => words == shape or shape.class == "badge" or not words.touches(shape)
     )
   }
@@ -334,14 +335,14 @@ fn id_of(task: Drawn) -> Size {
 }
 
 // Nothing of a task touches another task or a heading, and only its arrows go into the margins.
-fn check_spacing(sheet: Printed, size: Paper) {
-  expect sheet.foot < size.height - 2800
+fn check_spacing(page: Printed, size: Paper) {
+  expect page.foot < size.height - 2800
 
-  var earlier = sheet.headings.map(heading => heading.band)
-  for task in sheet.tasks {
+  var earlier = page.headings.map(heading => heading.band)
+  for task in page.tasks {
     for shape in task.shapes {
       expect shape.class == "cut" or (0 <= shape.left and shape.right <= size.width - 5500)
-      expect shape.bottom < sheet.foot
+      expect shape.bottom < page.foot
       expect not earlier.any(other => other.touches(shape))
     }
 
@@ -350,32 +351,32 @@ fn check_spacing(sheet: Printed, size: Paper) {
 }
 
 // The frames around a task are headed by just the summaries that it belongs under.
-fn check_frames(sheet: Printed, items: [Item]) {
-  var heads = List.filled(sheet.tasks.size, List<Size>())
-  for frame in sheet.frames.sorted_by(frame => frame.top) {
+fn check_frames(page: Printed, items: [Item]) {
+  var heads = List.filled(page.tasks.size, List<Size>())
+  for frame in page.frames.sorted_by(frame => frame.top) {
     inside = List
-      .filled_by(sheet.tasks.size, at => at)
-      .filter(at => sheet.tasks[at].shapes.any(shape => shape.touches(frame)))
-      .sorted_by(at => name_of(sheet.tasks[at]).top)
+      .filled_by(page.tasks.size, at => at)
+      .filter(at => page.tasks[at].shapes.any(shape => shape.touches(frame)))
+      .sorted_by(at => name_of(page.tasks[at]).top)
     expect inside.size >= 2
 
-    head = sheet.tasks[inside[0]]
+    head = page.tasks[inside[0]]
     expect (name_of(head).top - frame.top).abs() < 100
     for at in inside {
-      for shape in sheet.tasks[at].shapes {
+      for shape in page.tasks[at].shapes {
         expect shape.touches(frame)
         expect shape.class == "cut" or (frame.left < shape.left and shape.right < frame.right)
       }
     }
 
     for at in inside[1..] {
-      expect name_of(sheet.tasks[at]).top > name_of(head).bottom
+      expect name_of(page.tasks[at]).top > name_of(head).bottom
       heads[at].push(id_of(head))
     }
   }
 
-  for at, task in sheet.tasks {
-    expect heads[at] == model.hosts_in((sheet.start, sheet.end), items, id_of(task))
+  for at, task in page.tasks {
+    expect heads[at] == model.hosts_in((page.start, page.end), items, id_of(task))
   }
 }
 
@@ -437,13 +438,13 @@ fn check_done_edge(task: Drawn, items: [Item], ruler: Ruler) {
 }
 
 // A flag's white letters are drawn straight after a dark badge, which touches no other words.
-fn check_badge(task: Drawn, sheet: Printed) {
+fn check_badge(task: Drawn, page: Printed) {
   expect task.sides("badge").size == task.sides("flag").size
   at = task.shapes.find_where(shape => shape.class == "badge") else return
   (badge, flag) = (task.shapes[at], task.shapes[at + 1])
   expect badge.fill == ink_of("late") and badge.left < flag.left and flag.right < badge.right
-  expect sheet.words.filter(words => words.touches(badge)) == [flag]
-  expect not sheet.date_line.any(shape => shape.touches(badge))
+  expect page.words.filter(words => words.touches(badge)) == [flag]
+  expect not page.date_line.any(shape => shape.touches(badge))
 }
 
 fn check_label(task: Drawn, items: [Item], ruler: Ruler) {

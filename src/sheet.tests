@@ -1,5 +1,6 @@
 import random
 import ./remarks
+import ./samples { swallowed }
 
 fn mistakes_in(bytes: [u8]) -> List<Text> {
   _ = read(bytes) catch e {
@@ -207,8 +208,6 @@ test "any other progress is a mistake" {
   expect mistakes_in(with_progress(cell))
     == ["2: progress \"{cell}\" isn't a whole number from 0 to 100"]
 }
-
-const swallowed = "a quoted cell runs over several lines, and may have swallowed tasks"
 
 test "wherever ditto marks are typed, each task is read, or the row that swallowed it has a warning" (
   seed: u64,
