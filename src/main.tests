@@ -15,9 +15,27 @@ fn with_tool(scene: fn()) {
   scenarios.run(main, autostart: false, files: [("in", tasks)], scene)
 }
 
-fn refusal(exit_code: Int, message: Str) -> CommandResult {
-  CommandResult { exit_code, stderr: "schedule-bars: {message}\n" }
+fn warning(line: Int, message: Str) -> Text { "schedule-bars: warning: line {line}: {message}\n" }
+
+fn mistake(line: Int, message: Str) -> Text { "schedule-bars: line {line}: {message}\n" }
+
+// The result for a file that can't be charted, from its warnings and its mistakes.
+fn refusal(remarks: [Text]) -> CommandResult {
+  CommandResult { exit_code: 1, stderr: remarks.join("") }
 }
+
+// The result for any other failure.
+fn failure(message: Str) -> CommandResult {
+  CommandResult { exit_code: 2, stderr: "schedule-bars: {message}\n" }
+}
+
+fn not_ours(name: Str) -> CommandResult {
+  failure("{name} wasn't made by this command, so move it or change --out")
+}
+
+fn unused(heading: Str) -> Text { warning(1, "the column \"{heading}\" isn't used") }
+
+fn unnamed(column: Int) -> Text { warning(1, "column {column} has no heading, and isn't used") }
 
 fn page(number: Int) -> Text? { read_file("out/page-0{number}.svg") }
 
@@ -51,8 +69,6 @@ test "a shorter chart leaves none of the old pages, and all other files" with sc
   })
 }
 
-const not_ours = "page-02.svg wasn't made by this command, so move it or change --out"
-
 test "someone else's page stops the run before anything changes" with scenarios {
   theirs = each(
     "",
@@ -66,7 +82,7 @@ test "someone else's page stops the run before anything changes" with scenarios 
     expect run_command("in -o out").exit_code == 0
     first = page(1)
     write_file("out/page-02.svg", theirs)
-    expect run_command("in -o out --across 2") == refusal(2, not_ours)
+    expect run_command("in -o out --across 2") == not_ours("page-02.svg")
     expect page(1) == first and page(2) == theirs
   })
 }
@@ -78,8 +94,7 @@ test "a page that was copied to keep it isn't lost" with scenarios {
     write_file("out/page-20270106.svg", kept)
     run = run_command("in -o out --title New")
     expect read_file("out/page-20270106.svg") == kept
-    expect run
-      == refusal(2, "page-20270106.svg wasn't made by this command, so move it or change --out")
+    expect run == not_ours("page-20270106.svg")
   })
 }
 
@@ -96,7 +111,7 @@ test "a page is only the command's under the name that the command gave it" with
     if name == "page-0{source}.svg" {
       expect run.exit_code == 0
     } else {
-      expect run == refusal(2, "{name} wasn't made by this command, so move it or change --out")
+      expect run == not_ours(name)
       expect read_file("out/{name}") == contents and [page(1), page(2), page(3)] == saved
     }
   })
@@ -131,22 +146,20 @@ test "mistakes and warnings name their lines" with scenarios {
   with_tool(() => {
     write_file("bad", "name,start,end\nA,soon,\n")
     expect run_command("bad -o out")
-      == refusal(1, "line 2: start \"soon\" isn't a date such as 2027-03-31")
+      == refusal([mistake(2, `start "soon" isn't a date such as 2027-03-31`)])
     expect page(1) is none
 
     write_file("odd", "name,start,end,cost\nA,2027-01-04,2027-01-04,9\n")
-    expect run_command("odd -o out") == CommandResult {
-      stdout: "1 task on 1 page\n",
-      stderr: "schedule-bars: warning: line 1: the column \"cost\" isn't used\n",
-    }
+    expect run_command("odd -o out")
+      == CommandResult { stdout: "1 task on 1 page\n", stderr: unused("cost") }
   })
 }
 
 test "a command line that can't be followed exits with 2" with scenarios {
   with_tool(() => {
-    expect run_command("x -o out") == refusal(2, "\"x\": no such file or folder")
+    expect run_command("x -o out") == failure("\"x\": no such file or folder")
     expect run_command("in -o out --across 29")
-      == refusal(2, "--across is more than the project's days, which number 28")
+      == failure("--across is more than the project's days, which number 28")
     expect run_command("in -o out --across 0").exit_code == 2
     expect run_command("in -o out --paper a9").exit_code == 2
     expect run_command("in -o in").exit_code == 2 and read_file("in") == tasks
@@ -188,13 +201,10 @@ test "each bad progress figure is a mistake on its line" with scenarios {
         Pour,2027-01-14,2027-02-12,0.5
         """,
     )
-    expect run_command("in -o out") == CommandResult {
-      exit_code: 1,
-      stderr: """
-        schedule-bars: line 2: progress "101" isn't a whole number from 0 to 100
-        schedule-bars: line 3: progress "0.5" isn't a whole number from 0 to 100\n
-        """,
-    }
+    expect run_command("in -o out") == refusal([
+      mistake(2, `progress "101" isn't a whole number from 0 to 100`),
+      mistake(3, `progress "0.5" isn't a whole number from 0 to 100`),
+    ])
 
     expect page(1) is none
   })
@@ -270,8 +280,7 @@ test "another team's unfinished task keeps every summary above it from being don
       99% done
       overdue: Sign-off (Legal), due 2027-04-11, page 1\n
       """
-    expect run.stderr
-      == "schedule-bars: warning: line 2: the summary's progress is 99%, as its subtasks' is\n"
+    expect run.stderr == warning(2, "the summary's progress is 99%, as its subtasks' is")
     expect labels(1)
       == ["Build 99%", "Fit-out done", "Frame done", "Shell 99%", "Sign-off 99% overdue in Shell"]
   })
@@ -355,7 +364,7 @@ test "a summary's own shadow counts toward the project's days" with scenarios {
     expect run_command("in -o out --across 10") == CommandResult { stdout: "2 tasks on 10 pages\n" }
     expect labels(9) == ["Phase −5d now starts 4 Jan 2027"]
     expect run_command("in -o out --across 11")
-      == refusal(2, "--across is more than the project's days, which number 10")
+      == failure("--across is more than the project's days, which number 10")
   })
 }
 
@@ -399,12 +408,9 @@ test "one warning names the first subtask that's planned outside its summary" wi
       "3,Dig,,1,2027-01-11,2027-01-29,2027-01-11,2027-01-25",
       "4,Drain,,1,2027-01-11,2027-01-28,2027-01-11,2027-01-28",
     ])
-    warning = `the subtask "Dig" is planned outside the summary's plan, 2027-01-04 to 2027-01-22`
-    expect run_command("in -o out") == CommandResult {
-      stdout: "4 tasks on 1 page\n",
-      stderr: "schedule-bars: warning: line 2: {warning}\n",
-    }
-
+    message = `the subtask "Dig" is planned outside the summary's plan, 2027-01-04 to 2027-01-22`
+    expect run_command("in -o out")
+      == CommandResult { stdout: "4 tasks on 1 page\n", stderr: warning(2, message) }
     expect labels(1) == ["Dig +4d", "Drain", "Phase +7d", "Survey"]
   })
 }
@@ -442,8 +448,6 @@ test "whatever fails, old and new pages are never mixed, and the next run mends 
   })
 }
 
-fn warning(line: Int, message: Str) -> Text { "schedule-bars: warning: line {line}: {message}\n" }
-
 test "ditto marks that swallow tasks get a warning" with scenarios {
   with_tool(() => {
     write_file(
@@ -458,7 +462,7 @@ test "ditto marks that swallow tasks get a warning" with scenarios {
     )
     expect run_command("in -o out --as-of 2027-02-01") == CommandResult {
       stdout: "2 tasks on 1 page\n100% done\n",
-      stderr: warning(1, `the column "notes" isn't used`) + warning(3, swallowed),
+      stderr: unused("notes") + warning(3, swallowed),
     }
   })
 }
@@ -497,11 +501,8 @@ test "ordinary quoted cells and empty columns get no warning" with scenarios {
 test "each filled column with no heading gets a warning" with scenarios {
   with_tool(() => {
     write_file("in", "name,start,end,,\nDig,2027-01-04,2027-01-15,2027-01-04,2027-01-08\n")
-    expect run_command("in -o out") == CommandResult {
-      stdout: "1 task on 1 page\n",
-      stderr: warning(1, "column 4 has no heading, and isn't used")
-        + warning(1, "column 5 has no heading, and isn't used"),
-    }
+    expect run_command("in -o out")
+      == CommandResult { stdout: "1 task on 1 page\n", stderr: unnamed(4) + unnamed(5) }
   })
 }
 
@@ -510,12 +511,8 @@ test "a refused file gets its warnings first, and leaves the folder alone" with 
     expect run_command("in -o out").exit_code == 0
     before = page(1)
     write_file("in", "id,name,parent_id,start,end\n1,Phase,,,\n2,Dig,1,2027-01-04,2027-01-15\n")
-    expect run_command("in -o out") == CommandResult {
-      exit_code: 1,
-      stderr: warning(1, `the column "parent_id" isn't used`)
-        + "schedule-bars: line 2: a task with no subtasks needs a start and an end\n",
-    }
-
+    expect run_command("in -o out")
+      == refusal([unused("parent_id"), mistake(2, Fault.no_dates.message)])
     expect page(1) == before
   })
 }
@@ -534,36 +531,28 @@ table Fault      | row: Text                  | message: Str {
   circle         | "2,Pour,2,{one_week},,,"   | "the task is its own ancestor"
 }
 
-fn unnamed(column: Int) -> Text { warning(1, "column {column} has no heading, and isn't used") }
-
-fn expect_refusal(lines: [Text], warnings: [Text], line: Int, message: Str) {
+fn run_on(lines: [Text]) -> CommandResult {
   write_file("in", lines.join("\n"))
-  expect run_command("in -o out") == CommandResult {
-    exit_code: 1,
-    stderr: warnings.join("") + "schedule-bars: line {line}: {message}\n",
-  }
+  run_command("in -o out")
 }
 
 test "whatever is wrong with a row, all that was read gets its warnings" with scenarios {
   fault = each(Fault.all)
-  cost = warning(1, `the column "cost" isn't used`)
-  with_tool(
-    () => expect_refusal(
-      [
-        "id,name,parent,start,end,cost,,",
-        "1,Dig,,{one_week},{long_note},x,",
-        fault.row,
-        ",Roof,,{one_week},{long_note},,x",
-      ],
-      if fault is :stray_quote {
-        [cost, unnamed(7), warning(2, swallowed)]
-      } else {
-        [cost, unnamed(7), unnamed(8), warning(2, swallowed), warning(5, swallowed)]
-      },
-      4,
-      fault.message,
-    )
-  )
+  lines: List<Text> = [
+    "id,name,parent,start,end,cost,,",
+    "1,Dig,,{one_week},{long_note},x,",
+    fault.row,
+    ",Roof,,{one_week},{long_note},,x",
+  ]
+  warnings: List<Text> = if fault is :stray_quote {
+    [unused("cost"), unnamed(7), warning(2, swallowed)]
+  } else {
+    [unused("cost"), unnamed(7), unnamed(8), warning(2, swallowed), warning(5, swallowed)]
+  }
+
+  with_tool(() => {
+    expect run_on(lines) == refusal(warnings + [mistake(4, fault.message)])
+  })
 }
 
 test "a file that's refused before any row still has its unknown columns named" with scenarios {
@@ -572,24 +561,17 @@ test "a file that's refused before any row still has its unknown columns named" 
     ("cost,name,start,end,end,owner", "more than one column is called end"),
     ("cost,name,start,end,,owner", "there are no tasks under the headings"),
   )
-  warnings = ["cost", "owner"].map(name => warning(1, "the column \"{name}\" isn't used"))
-  with_tool(() => expect_refusal([headings], warnings, 1, message))
+  with_tool(() => {
+    expect run_on([headings]) == refusal([unused("cost"), unused("owner"), mistake(1, message)])
+  })
 }
 
 test "a bad row's own cells get warnings, unless there are too many or too few" with scenarios {
   with_tool(() => {
-    expect_refusal(
-      ["name,start,end,", ",{one_week},{long_note}"],
-      [unnamed(4), warning(2, swallowed)],
-      2,
-      Fault.no_name.message,
-    )
-    expect_refusal(
-      ["name,start,end,,", "Dig,{one_week},{long_note}{each("", ",x,x")}"],
-      [],
-      2,
-      Fault.short_row.message,
-    )
+    expect run_on(["name,start,end,", ",{one_week},{long_note}"])
+      == refusal([unnamed(4), warning(2, swallowed), mistake(2, Fault.no_name.message)])
+    expect run_on(["name,start,end,,", "Dig,{one_week},{long_note}{each("", ",x,x")}"])
+      == refusal([mistake(2, Fault.short_row.message)])
   })
 }
 
@@ -606,15 +588,12 @@ test "every circle is listed, among the other mistakes" with scenarios {
         5,Roof,4,2027-01-04,2027-01-15\n
         """,
     )
-    expect run_command("in -o out") == CommandResult {
-      exit_code: 1,
-      stderr: """
-        schedule-bars: line 2: the task is its own ancestor
-        schedule-bars: line 3: the parent "9" isn't the id of any task
-        schedule-bars: line 4: the task is its own ancestor
-        schedule-bars: line 5: the task is its own ancestor\n
-        """,
-    }
+    expect run_command("in -o out") == refusal([
+      mistake(2, "the task is its own ancestor"),
+      mistake(3, `the parent "9" isn't the id of any task`),
+      mistake(4, "the task is its own ancestor"),
+      mistake(5, "the task is its own ancestor"),
+    ])
   })
 }
 
@@ -630,8 +609,7 @@ test "someone else's page stops the run in a folder whose path ends in /." with 
   theirs = "<svg xmlns=\"http://www.w3.org/2000/svg\"/>\n"
   with_tool(() => {
     write_file("out/page-01.svg", theirs)
-    expect run_command("in --out out/.")
-      == refusal(2, "page-01.svg wasn't made by this command, so move it or change --out")
+    expect run_command("in --out out/.") == not_ours("page-01.svg")
     expect page(1) == theirs
   })
 }
@@ -656,7 +634,7 @@ test "however the folder is spelled, the same pages are saved and no other file 
 
     run = run_command("in -o {spelled}")
     if had == "their page" {
-      expect run == refusal(2, not_ours)
+      expect run == not_ours("page-02.svg")
       expect read_file(first) == before and read_file(second) == "mine"
     } else {
       expect run == CommandResult { stdout: "3 tasks on 1 page\n" }
