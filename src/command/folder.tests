@@ -42,6 +42,24 @@ test "someone else's page stops the run before anything changes" with scenarios 
   })
 }
 
+test "an edited page is replaced, unless it no longer begins with the tag" with scenarios {
+  above = each("", "<?xml version=\"1.0\"?>\n")
+  edited = above + """
+    <svg xmlns="http://www.w3.org/2000/svg" class="schedule-bars">
+    <text class="number">Page 1 of 1</text>
+    </svg>\n
+    """
+  with_tool(() => {
+    write_file("out/page-01.svg", edited)
+    run = run_command("in -o out")
+    if above.is_empty() {
+      expect run == CommandResult { stdout: "3 tasks on 1 page\n" } and page(1) != edited
+    } else {
+      expect run == not_ours("page-01.svg") and page(1) == edited
+    }
+  })
+}
+
 test "a page that was copied to keep it isn't lost" with scenarios {
   with_tool(() => {
     expect run_command("in -o out").exit_code == 0

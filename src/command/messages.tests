@@ -94,6 +94,16 @@ test "ditto marks get a warning in a column that's used, and between semicolons"
   })
 }
 
+test "several ditto marks that share a row's separators get a warning" with scenarios {
+  with_tool(() => {
+    expect run_on(["name,start,end,a,b,c", "Pour,{one_week},x,\",y", "Cure,{one_week},\",\",\""])
+      == CommandResult {
+        stdout: "1 task on 1 page\n",
+        stderr: unused("a") + unused("b") + unused("c") + warning(2, swallowed),
+      }
+  })
+}
+
 test "each bad progress figure is a mistake on its line" with scenarios {
   with_tool(() => {
     write_file(
@@ -110,6 +120,13 @@ test "each bad progress figure is a mistake on its line" with scenarios {
     ])
 
     expect page(1) is none
+  })
+}
+
+test "a repeated id is a mistake on its second line" with scenarios {
+  with_tool(() => {
+    expect run_on(["id,name,start,end", "1,Dig,{one_week}", "1,Pour,2027-01-18,2027-01-29"])
+      == refusal([mistake(3, Fault.repeated_id.message)])
   })
 }
 
@@ -173,6 +190,13 @@ test "a file that's refused before any row still has its unknown columns named" 
   )
   with_tool(() => {
     expect run_on([headings]) == refusal([unused("cost"), unused("owner"), mistake(1, message)])
+  })
+}
+
+test "a file with only empty rows is refused, after its warnings" with scenarios {
+  with_tool(() => {
+    expect run_on(["name,start,end,owner", ",,,"])
+      == refusal([unused("owner"), mistake(1, "there are no tasks under the headings")])
   })
 }
 

@@ -1,4 +1,4 @@
-// Tests a summary's own planned dates.
+// Tests a summary's own dates, which stand if they're planned ones and give way if they're current.
 import server/scenarios { CommandResult, run_command, write_file }
 import ./expected { failure, warning }
 import ./tool { labels, printed_page, with_tool }
@@ -30,6 +30,18 @@ test "a summary's own shadow counts toward the project's days" with scenarios {
     expect labels(9) == ["Phase −5d now starts 4 Jan 2027"]
     expect run_command("in -o out --across 11")
       == failure("--across is more than the project's days, which number 10")
+  })
+}
+
+test "a summary's own current dates don't count toward the project's days" with scenarios {
+  with_tool(() => {
+    write_planned(["1,Phase,,,2027-01-01,2027-01-02,,", "2,Dig,,1,2027-01-04,2027-01-15,,"])
+    expect run_command("in -o out --across 12") == CommandResult {
+      stdout: "2 tasks on 12 pages\n",
+      stderr: warning(2, "the summary runs 2027-01-04 to 2027-01-15, as its subtasks do"),
+    }
+
+    expect run_command("in -o out --across 13").exit_code == 2
   })
 }
 

@@ -1,5 +1,6 @@
 // Tests progress, the status date and the flags.
 import server/scenarios { CommandResult, run_command, write_file }
+import ../samples { one_week }
 import ./expected { warning }
 import ./tool { labels, page, printed_page, with_tool }
 
@@ -34,6 +35,26 @@ test "flagged tasks are listed after the project's progress" with scenarios {
       == ["Dig done", "Groundwork 62%", "Inspection late to start", "Pour 50% overdue"]
     expect printed_page(1).headings.map(heading => heading.status)
       == ["2 tasks in all, 1 done, 1 overdue", "1 task in all, 1 late to start"]
+  })
+}
+
+test "a spreadsheet's export is listed with its names and teams tidied" with scenarios {
+  lines: List<Text> = [
+    "\u{feff}\t\t\t\t",
+    "End\tName\tTeam\tSTART\tProgress",
+    "2027-01-13\tDig,  then level\tSite\t2027-01-04\t50%",
+    "2027-01-23\tPour\tSITE\t2027-01-14\t",
+  ]
+  with_tool(() => {
+    write_file("in", lines.join("\r\n") + "\r\n")
+    expect run_command("in -o out --as-of 2027-01-15") == CommandResult {
+      stdout: """
+        2 tasks on 1 page
+        25% done
+        overdue: Dig, then level (Site), due 2027-01-13, page 1
+        late to start: Pour (Site), due 2027-01-14, page 1\n
+        """,
+    }
   })
 }
 
@@ -117,6 +138,20 @@ test "a cut task is flagged on both pages, and listed with the one that has its 
       """
     for number in 1..=2 { expect labels(number).has("Wiring 50% overdue") }
     expect printed_page(1).date_line.is_empty() and not printed_page(2).date_line.is_empty()
+  })
+}
+
+test "a flagged task is listed with its page, which changes with the paper" with scenarios {
+  rows = List.filled_by(30, at => "Job {at + 1},Site,{one_week},{if at < 29 { 100 } else { 0 }}\n")
+  status = "96% done\noverdue: Job 30 (Site), due 2027-01-08"
+  with_tool(() => {
+    write_file("in", "name,team,start,end,progress\n" + rows.join(""))
+    expect run_command("in -o out --as-of 2027-01-11")
+      == CommandResult { stdout: "30 tasks on 2 pages\n{status}, page 2\n" }
+    expect run_command("in -o out --as-of 2027-01-11 --paper a3 --title Depot")
+      == CommandResult { stdout: "30 tasks on 1 page\n{status}, page 1\n" }
+    expect page(1) is some(text) and text.contains("size: A3") and text.contains(">Depot<")
+    expect page(2) is none
   })
 }
 
