@@ -1,7 +1,5 @@
 // Draws whole pages. Across a page, 0 is the chart's left edge and not the paper's.
 import markup
-import time
-import zone
 import ./axis { Axis, Period }
 import ./bars { Palette, faint_ink, ink }
 import ./date_line
@@ -12,7 +10,7 @@ import ./marks { Interval, slip_text }
 import ./pages { Band, Layout, Page }
 import ./paper { Paper, axis_tier_height, axis_top, chart_top, margin, row_height }
 import ./plan { Flag, Plan }
-import ./span { Midnight, Span }
+import ./span { Span, date_text }
 import ./svg { Caption }
 
 const rule_ink = "#c3c9d1"
@@ -75,17 +73,13 @@ fn Chart.header(self, page: Page) -> Html {
   as_of_left = dates_left - if as_of.is_empty() { 0 } else { Style.heading.width(as_of) + 2000 }
   title = Style.title.shortened(@title, as_of_left - 2000)
   svg.group("header", [
-    svg.text("title", title, :title, 0, baseline, ink),
-    svg.text("as-of", as_of, :heading, as_of_left, baseline, ink),
-    svg.text("dates", dates, :heading, dates_left, baseline, faint_ink),
+    Caption("title", title, :title, 0, baseline, ink).draw(),
+    Caption("as-of", as_of, :heading, as_of_left, baseline, ink).draw(),
+    Caption("dates", dates, :heading, dates_left, baseline, faint_ink).draw(),
   ])
 }
 
 fn date_range(span: Span) -> Text { "{date_text(span.start)} – {date_text(span.end - 1)}" }
-
-fn date_text(day: Midnight) -> Text {
-  zone.format("%-d %b %Y", time.Date.from_day_number(day).start_of_day())
-}
 
 // The axis, and its lines down the page.
 fn calendar(page: Page) -> Html {
@@ -118,7 +112,7 @@ fn tick(period: Period, style: Style, top: Int, bottom: Int, stroke: Str) -> Lis
   x = period.across.left
   [
     svg.line((x, top), (x, bottom), stroke),
-    svg.text("period", period.text, style, x + axis.inset, top + 850, ink),
+    Caption("period", period.text, style, x + axis.inset, top + 850, ink).draw(),
   ]
 }
 
@@ -248,7 +242,7 @@ fn Chart.footer(self, index: Size) -> Html {
   baseline = size.height - margin
   svg.group("footer", [
     legend.draw(baseline, @plan),
-    svg.text("number", number, :plain, left, baseline, faint_ink),
+    Caption("number", number, :plain, left, baseline, faint_ink).draw(),
   ])
 }
 

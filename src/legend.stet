@@ -2,7 +2,6 @@
 import markup
 import ./bars
 import ./date_line
-import ./font { Style }
 import ./marks { Interval }
 import ./plan { Flag, Plan }
 import ./svg { Caption }
@@ -51,10 +50,10 @@ fn row(entries: [Entry], baseline: Int) -> List<Html> {
   var shapes = List<Html>(), left = 0
   for entry in entries {
     (picture, right) = sample(entry, left, baseline - entry.rise)
-    caption_left = right + 400
+    caption = Caption("caption", entry.caption, :small, right + 400, baseline, bars.faint_ink)
     shapes.push(picture)
-    shapes.push(svg.text("caption", entry.caption, :small, caption_left, baseline, bars.faint_ink))
-    left = caption_left + Style.small.width(entry.caption) + 1600
+    shapes.push(caption.draw())
+    left = caption.right() + 1600
   }
 
   shapes

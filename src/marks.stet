@@ -1,8 +1,7 @@
 // Works out where a task's bar, shadow and label go across a page.
-import zone
 import ./font { Style }
 import ./plan { Task }
-import ./span { Midnight, Span }
+import ./span { Midnight, Span, date_text }
 import ./work { Percent }
 
 // The space between a bar's end and its label.
@@ -179,8 +178,7 @@ fn words_for(task: Task, note: Str, is_elsewhere: Bool, chart_width: Size) -> Li
   if task.flag is some(flag) { append(edit tail, flag.words, :strong, :flag) }
 
   if is_elsewhere {
-    start = zone.format("%-d %b %Y", task.current.first_date().start_of_day())
-    append(edit tail, "now starts {start}", :small, :note)
+    append(edit tail, "now starts {date_text(task.current.start)}", :small, :note)
   }
 
   if not note.is_empty() {

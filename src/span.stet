@@ -1,8 +1,14 @@
 // Stretches of calendar days.
 import time
+import zone
 
 // A midnight, counted in days from 1970. The last one ends the year 9999.
 pub type Midnight = Int where -719_528 <= it <= 2_932_897
+
+// Returns the day that begins at `midnight` as a page shows it, such as 4 Jan 2027.
+pub fn date_text(midnight: Midnight) -> Text {
+  zone.format("%-d %b %Y", time.Date.from_day_number(midnight).start_of_day())
+}
 
 // One or more whole days. `end` is the midnight after the last of them.
 pub data Span { start: Midnight, end: Midnight } where start < end

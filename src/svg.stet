@@ -37,21 +37,12 @@ pub fn triangle(class: Str, corners: [(Int, Int); 3], fill: Str) -> Html {
   "<polygon class=\"{class}\" points=\"{points}\" fill=\"{fill}\"/>\n"
 }
 
-// textLength holds the text to the room that it was given, even in a font with other widths.
-pub fn text(class: Str, words: Str, style: Style, left: Int, baseline: Int, fill: Str) -> Html {
-  if words.is_empty() { return "" }
-  weight = if style.is_bold { "bold" } else { "normal" }
-  """
-    <text class="{class}" x="{left}" y="{baseline}" textLength="{style.width(words)}" lengthAdjust="spacingAndGlyphs" font-size="{style.size}" font-weight="{weight}" fill="{fill}">{words}</text>\n
-    """
-}
-
-// Text and its place on a page, for other shapes to keep clear of.
-pub data Caption { class: Text, words: Text, style: Style, left: Int, baseline: Int, fill: Text }
+// Text and its place on a page. Other shapes can ask where it is, to keep clear of it.
+pub data Caption { class: Str, words: Text, style: Style, left: Int, baseline: Int, fill: Str }
 
 pub fn Caption.new(
   class: Str,
-  words: Str,
+  take words: Text,
   style: Style,
   left: Int,
   baseline: Int,
@@ -60,7 +51,14 @@ pub fn Caption.new(
   Caption { class, words, style, left, baseline, fill }
 }
 
-pub fn Caption.draw(self) -> Html { text(@class, @words, @style, @left, @baseline, @fill) }
+// textLength holds the text to the room that it was given, even in a font with other widths.
+pub fn Caption.draw(self) -> Html {
+  if @words.is_empty() { return "" }
+  weight = if @style.is_bold { "bold" } else { "normal" }
+  """
+    <text class="{@class}" x="{@left}" y="{@baseline}" textLength="{@style.width(@words)}" lengthAdjust="spacingAndGlyphs" font-size="{@style.size}" font-weight="{weight}" fill="{@fill}">{@words}</text>\n
+    """
+}
 
 pub fn Caption.right(self) -> Int { @left + @style.width(@words) }
 
@@ -71,7 +69,8 @@ pub fn Caption.bottom(self) -> Int { @baseline + @style.size / 4 }
 pub fn group(class: Str, shapes: [Html]) -> Html { "<g class=\"{class}\">\n{shapes}</g>\n" }
 
 test "text can't be taken for markup" {
-  expect text("name", "R&D <b>", :plain, 0, 0, "black")
+  expect Caption("name", "R&D <b>", :plain, 0, 0, "black")
+    .draw()
     .xml()
     .ends_with(">R&amp;D &lt;b&gt;</text>\n")
 }
