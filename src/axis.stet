@@ -1,4 +1,4 @@
-// The calendar along the top of a page, in units that suit its scale.
+// Divides a page's days into the calendar's periods, in units that suit its scale.
 import time
 import zone
 import ./font { Style }

@@ -24,6 +24,8 @@ pub table Palette | dark: Str | pale: Str {
   olive           | "#58631a" | "#dde5ad"
 }
 
+pub fn Palette.of_lane(lane: Size) -> Palette { Palette.all[lane % Palette.all.size] }
+
 // Distances down from the top of a row.
 const bar_top = 170
 const bar_height = 1000

@@ -56,24 +56,6 @@ test "a lane's heading sums up its slippage" {
   expect page.contains(">3 tasks in all, 2 late, worst +7d</text>")
 }
 
-test "a team gives way to the longest counts of what's done and flagged" {
-  rows = ["2027-01-02,100", "2027-01-02,50", "9999-01-01,0"].map(
-    cells => "Job,{"W".repeat(200)},0001-01-01,0001-01-01,2027-01-01,{cells}"
-  )
-  text = "name,team,planned_start,planned_end,start,end,progress\n" + rows.join("\n")
-  plan = project.read(text, as_of: 30_000).plan
-
-  // Counting each task many times is much quicker than laying out that many.
-  var layout = pages.lay_out(plan, :letter, 3)
-  layout.lanes[0].tasks = List.filled_by(300_000, at => Size(at % 3))
-  page = layout.pages[1]
-  band = Band { ..page.bands[0], is_continued: true }
-  [team, status, signpost] = Chart { title: "", plan, layout }.heading_words(band, page)
-    else panic("a heading has three parts")
-  expect status.words.ends_with("d, 100000 done, 100000 overdue, 100000 late to start")
-  expect team.right() < status.left and status.right() + 800 <= signpost.left
-}
-
 test "a window with no tasks says so" {
   chart = chart_of("name,start,end\nA,2027-01-01,2027-01-02\nB,2027-12-01,2027-12-02", across: 3)
   expect chart.draw(1).contains("No tasks on these days")

@@ -18,3 +18,5 @@ pub fn Paper.chart_width(self) -> Size { @width - 2 * margin }
 
 // How many rows a page has, counting the one that each lane's heading takes.
 pub fn Paper.rows(self) -> Size { (@height - chart_top - footer_height - margin) / row_height }
+
+pub fn row_top(row: Int) -> Int { chart_top + row * row_height }
