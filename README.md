@@ -118,7 +118,7 @@ the rules about labels rely on. The proofs don't rule out a crash.
 - **Files.** Saving a page never overwrites a file. A file is only removed if it was read, and began
   with the tag that this command puts on its pages. A page that you've edited, or another project's,
   has that tag too. That a renamed page is kept is only tested. A file that another program puts in
-  a page's place during a run can still be lost. (`output.save`)
+  a page's place during a run can still be lost. (`output.save`, `own_pages.is_our_page`)
 
 ## What's only tested
 Random projects are drawn, with shuffled rows, blank and respelled teams, and with and without

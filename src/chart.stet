@@ -7,6 +7,7 @@ import ./font { Style }
 import ./lane_heading
 import ./legend
 import ./marks { Interval }
+import ./own_pages
 import ./pages { Band, Layout, Page }
 import ./paper { Paper, margin, row_height, row_top }
 import ./plan { Plan }
@@ -15,9 +16,6 @@ import ./svg { Caption }
 
 // How far a frame stands out from what's in it.
 const frame_outset = 200
-
-// Every page begins with this, which is how a later run knows that it may replace the file.
-pub const signature = `<svg xmlns="http://www.w3.org/2000/svg" class="schedule-bars"`
 
 pub data Chart { title: Text, plan: Plan, layout: Layout }
 
@@ -40,13 +38,14 @@ pub fn Chart.draw(self, index: Size) -> Text {
     @footer(index),
   ]
 
-  document: Html = """
-    <svg xmlns="http://www.w3.org/2000/svg" class="schedule-bars" width="{points(size.width)}" height="{points(size.height)}" viewBox="{-margin} 0 {size.width} {size.height}" font-family="{font.family}" stroke-width="40">
-    <title>{@title}, page {index + 1}</title>
-    {print_style(size)}
-    {shapes}</svg>\n
+  contents: Html = "<title>{@title}, page {index + 1}</title>\n{print_style(size)}\n{shapes}"
+
+  // Html can't take the signature, which is only part of a tag. The rest of that tag is all numbers
+  // and constants, so it's safe as plain text.
+  """
+    {own_pages.signature} width="{points(size.width)}" height="{points(size.height)}" viewBox="{-margin} 0 {size.width} {size.height}" font-family="{font.family}" stroke-width="40">
+    {contents.xml()}</svg>\n
     """
-  document.xml()
 }
 
 // Without this, a browser prints the page shrunk onto an upright sheet.
@@ -101,20 +100,11 @@ fn Chart.lane(self, band: Band, page: Page) -> Html {
 
 fn Chart.footer(self, index: Size) -> Html {
   size = @layout.paper
-  number = "Page {index + 1} of {@layout.pages.size}"
+  number = own_pages.number_text(index, @layout.pages.size)
   left = size.chart_width() - Style.plain.width(number)
   baseline = size.height - margin
   svg.group("footer", [
     legend.draw(baseline, @plan),
-    Caption("number", number, :plain, left, baseline, faint_ink).draw(),
+    Caption(own_pages.number_class, number, :plain, left, baseline, faint_ink).draw(),
   ])
-}
-
-// Reads a saved page's footer, and returns the page's index and how many pages its run had.
-pub fn read_footer(page: [u8]) -> (Size, Size)? {
-  element = try page.cut_bytes(`<text class="number"`).1
-  text = (try element.cut('>').1).cut('<').0
-  ["Page", number, "of", count] = (try text.utf8()).words().list() else return none
-  index = try (try number.to_int()).checked_sub(1)
-  (try Size.of(index), try Size.of(try count.to_int()))
 }
