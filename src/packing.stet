@@ -98,10 +98,8 @@ pub fn sort_for_packing(edit blocks: List<Block>) {
 pub fn fill(edit waiting: List<Block>, max_rows: Int) -> Block? {
   claim if result is some(packed) { packed.rows() <= max_rows }
 
-  // As many tasks come out, packed or still waiting, as went in.
-  claim task_count(old waiting) == task_count(waiting) + (result?.cells.size else 0)
-
-  // They're the same tasks: no mark is lost, repeated or changed.
+  // What's packed and what's still waiting are the tasks that went in: no mark is lost, repeated or
+  // changed.
   claim every mark: Mark {
     copies_in(old waiting, mark) == copies_in(waiting, mark) + (result?.copies(mark) else 0)
   }
@@ -113,8 +111,6 @@ pub fn fill(edit waiting: List<Block>, max_rows: Int) -> Block? {
   others = replace(edit waiting, [])
   spec unpacked = others
   for at, block in take others {
-    invariant task_count(old waiting)
-      == task_count(waiting) + packed.cells.size + task_count(unpacked[at..])
     invariant every mark: Mark {
       copies_in(old waiting, mark)
         == copies_in(waiting, mark) + packed.copies(mark) + copies_in(unpacked[at..], mark)
@@ -129,8 +125,6 @@ pub fn fill(edit waiting: List<Block>, max_rows: Int) -> Block? {
 
   packed
 }
-
-spec fn task_count(blocks: [Block]) -> Int { blocks.sum(block => block.cells.size) }
 
 // Returns the first row from which there's room for the whole rectangle around `other`.
 fn Block.highest_room(self, other: Block, max_rows: Int) -> Size? {
