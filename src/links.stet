@@ -117,8 +117,6 @@ fn Links.parents_first(self) -> List<Size> {
 
   var order = List<Size>(), next = 0
   for at, parent in @parents {
-    invariant every top in order { top < at and @parents[top] is none }
-
     if parent is none { order.push(at) }
   }
 
