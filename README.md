@@ -1,34 +1,92 @@
 # schedule-bars
 
-Draws a project's tasks as SVG pages for printing. Tasks are packed into a lane for each team, and
-subtasks are rolled up under summary bars. The original plan is a thin shadow under each bar, with
-the days of slip beside the name. Given progress figures and a date, it shows what's done and what
-should have been. A large project is split across pages, at breaks that cut through few tasks.
+This command turns a CSV file of a project's tasks into a chart that you can print for a meeting. It
+packs the tasks into a lane for each team, and rolls subtasks up under summary bars. The original
+plan is a thin shadow under each bar, with the days of slip beside the name. Given progress figures
+and a date, it also shows what's done and what should have been. A large project is split across
+pages, at breaks that cut through few tasks.
 
-    stet build
-    tmp/main examples/clinic.csv --out tmp/pages --title "Riverside clinic" --as-of 2027-06-14
+## Drawing a chart
+Run `stet build` in this folder to build the command as tmp/main. The file examples/groundwork.csv
+has one summary, its two subtasks, and a task for another team:
 
-That saves page-01.svg to page-06.svg in tmp/pages. Open them in a browser to print them. It also
-prints where the work stands:
+    id,name,team,parent,start,end,planned_start,planned_end,progress
+    1,Groundwork,Site,,,,,,
+    2,Dig,,1,2027-01-04,2027-01-15,2027-01-04,2027-01-08,100
+    3,Pour,,1,2027-01-18,2027-01-29,2027-01-11,2027-01-22,40%
+    4,Inspection,Legal,,2027-02-01,2027-02-05,,,
 
-    200 tasks on 6 pages
-    38% done
-    overdue: Medical gas design (Engineering), due 2027-03-12, page 1
-    ...
-    late to start: Regulator's visit (Clinical), due 2027-05-24, page 3
-    ...
+This charts it for a meeting on 2 February:
+
+    tmp/main examples/groundwork.csv --out tmp/pages --as-of 2027-02-02
+
+The command saves tmp/pages/page-01.svg, which you can open in a browser and print. It also prints
+where the work stands:
+
+    4 tasks on 1 page
+    57% done
+    overdue: Pour (Site), due 2027-01-29, page 1
+    late to start: Inspection (Legal), due 2027-02-01, page 1
+
+To see a project that takes six pages, try examples/clinic.csv, which has 200 tasks.
 
 | Option | Meaning |
 |-|-|
-| `-o`, `--out FOLDER` | Where the pages go, in place of an earlier run's. |
-| `--title TEXT` | The heading of every page. |
-| `--paper NAME` | `a4` (the default), `a3`, `letter` or `tabloid`, all landscape. |
-| `--across N` | Divide the project's time among N pages. Lanes take as many pages down as they need. |
-| `--as-of DATE` | The day of the meeting, such as `2027-02-16`. It heads every page, and is ruled down the chart. |
+| `-o`, `--out FOLDER` | The pages go in this folder, in place of an earlier run's. It's required. |
+| `--title TEXT` | This heads every page. The default is "Project schedule". |
+| `--paper NAME` | The paper is `a4` (the default), `a3`, `letter` or `tabloid`, all landscape. |
+| `--across N` | The project's time is divided into N stretches. Each takes as many pages as its lanes need. |
+| `--as-of DATE` | The day of the meeting heads every page, and is ruled down the chart. |
 
-It exits with 1 for mistakes in the file, which it lists by line after any warnings, and with 2 for
-any other failure.
+The command exits with 1 for mistakes in the file, which it lists by line after any warnings, and
+with 2 for any other failure.
 
+## Writing the file of tasks
+The file is CSV in UTF-8, with its columns in any order. Only `name`, `start` and `end` have to be
+there. A column that isn't used gets a warning, unless it has no heading and is empty.
+
+- `start` and `end` are the current dates, and both days are included.
+- `planned_start` and `planned_end` are the original dates. Leave them empty for a new task.
+- `parent` is the `id` of the task's summary, which needs no dates of its own.
+- `team` names the task's lane. A task with no team takes its summary's.
+- `progress` is a whole number from 0 to 100, with or without `%`. An empty cell means 0.
+
+Don't type ditto marks (`"`), since CSV reads all that's between two of them as one cell. If a cell
+below the headings holds a line break, and at least as many of the file's separators as the heading
+row has, its row gets the warning `a quoted cell runs over several lines, and may have swallowed
+tasks`. That goes for any column, used or not. A row's cells that both begin and end with a
+separator or a line break, as those between several ditto marks do, are also counted together as one
+cell. A long note can set the warning off, and the run still succeeds.
+
+That warning is only promised for rows that were typed with all their cells. If ditto marks join a
+row that's also short of a cell, a task can be lost without one.
+
+## Reading the chart
+- **Summaries.** A summary runs exactly from its earliest child's start to its latest child's end.
+- **Planned dates.** If you give a summary planned dates, its shadow and its slip go by them, and a
+  warning names the first direct subtask in the file that's planned to start before them or to end
+  after them. Otherwise its shadow runs from its children's earliest planned start to their latest
+  planned end, and it has none if they have none. Planned dates are never passed down to a subtask.
+- **Progress.** The done share of a bar has a thick, dark top edge. A summary's progress is the
+  average over the tasks below it that have no subtasks, weighted by their current days, and rounded
+  down only at the end. So is the project's.
+- **Flags.** With both `progress` and `--as-of`, an unfinished task that should have ended before
+  that day is flagged `overdue`. Any other that should have begun before it, and is at 0, is `late
+  to start`. The printed list has the flagged tasks in order of the days that they missed, each with
+  the page that has its bar on that day.
+- **Labels.** A label has the task's name, and then any slip, progress and flag. If it would be
+  wider than the chart, the name is cut short with an ellipsis, and those three are kept whole.
+- **Breaks.** A break is within an eighth of a page of an even split, on a day that cuts the fewest
+  tasks. A task or a summary counts as cut if the break passes through its bar, its shadow or the
+  dotted line between them. All pages have one scale, at which the longest stretch of time fills the
+  chart, so a shorter one leaves room at the right.
+
+Text is measured by Helvetica's widths, and by estimates for other scripts. Each label tells the
+viewer to fit that width, as browsers do. A viewer that ignores SVG's `textLength` may set a label
+wider than its room, if the label is in another script or the viewer has no Helvetica, Arial or
+Liberation Sans.
+
+## What happens to earlier pages
 A run first removes the earlier pages from its folder. It knows one by the tag that it begins with,
 and by a name that goes with the page number in its footer. A page that has both is removed, even if
 you've edited it or it's another project's, so give it a name such as `march.svg` to keep it.
@@ -37,114 +95,55 @@ Anything else that's named `page-N.svg` stops the run, and is kept. That goes fo
 that no longer begins with the tag, as when an editor has put `<?xml …?>` above it. It also goes for
 a page that was copied or renamed to another number, a link, a folder or someone else's picture.
 
-## The file of tasks
-It's CSV in UTF-8, with its columns in any order. Only `name`, `start` and `end` have to be there.
-A column that isn't used gets a warning, unless it has no heading and is empty.
+Don't let another program write pages there during a run, since a file that it puts in an old page's
+place can be lost.
 
-    id,name,team,parent,start,end,planned_start,planned_end,progress
-    1,Groundwork,Site,,,,,,
-    2,Dig,,1,2027-01-04,2027-01-15,2027-01-04,2027-01-08,100
-    3,Pour,,1,2027-01-18,2027-01-29,2027-01-11,2027-01-22,40%
-    4,Inspection,Legal,,2027-02-01,2027-02-01,,,
-
-- `start` and `end` are the current dates, and both days are included.
-- `planned_start` and `planned_end` are the original ones. Leave them empty for a new task.
-- `parent` is the `id` of the task's summary, which needs no dates of its own.
-- If you give a summary planned dates, its shadow and its slip go by them. Otherwise they go by its
-  subtasks'. A warning names the first direct subtask that's planned outside them.
-- A task with no `team` takes its summary's.
-- `progress` is a whole number from 0 to 100, with or without `%`. Empty means 0, and a summary's is
-  worked out from its subtasks. It's in the label, and the done share of a bar has a dark top edge.
-
-With both `progress` and `--as-of`, an unfinished task that should have ended before that day is
-flagged `overdue`. Any other that should have begun, and is at 0, is `late to start`.
-
-Don't type ditto marks (`"`), since CSV reads all that's between two of them as one cell. If a cell
-below the headings holds a line break, and at least as many of the file's separators as the heading
-row has, its row gets the warning `a quoted cell runs over several lines, and may have swallowed
-tasks`. That goes for any column, used or not. A long note can set it off, and the run still
-succeeds. A row's cells that both begin and end with a separator or a line break, as those between
-ditto marks do, are also counted together as one cell. The warning is only promised for rows that
-were typed with all their cells. If ditto marks join a row that's also short of a cell, a task can
-be lost without one.
-
-NOTES.md has the smaller rules.
+NOTES.md has the rules that must always hold, and the smaller ones that this page leaves out.
 
 ## What's proved
-The proofs start from the file's rows, and end at the layout: which pages a task is on, its row, and
-its place along that row. What comes before and after is only tested: reading the CSV and the
-options, drawing the SVG, and printing the figures, warnings and list. So is measuring text, which
-the rules about labels rely on. The proofs don't rule out a crash.
+`stet prove` checks these for every input. The proofs about the chart start from the file's rows,
+and end at the layout: which pages a task is on, its row, and its place along that row. They don't
+rule out a crash. The names in brackets say where the claims are.
 
-- **The file.** Each row becomes one task with that row's name. Unless it's a summary, it has the
-  row's dates and progress too. A summary's children are just the rows that name it as their parent.
-  That no row is lost in a circle of parents is checked on every run. Choosing a task's team,
-  accepting every sound file, and listing every mistake, are only tested. (`project.from_sheet`)
-- **Summaries.** A summary runs exactly from its earliest child's start to its latest child's end.
-  (`plan.Plan`)
-- **Planned dates.** The planned dates on a row stand, even a summary's, and are never passed down
-  to a subtask. A summary with none runs its shadow from its children's earliest planned start to
-  their latest planned end, or has no shadow if they have none. The search for the first subtask
-  that's planned outside its summary is proved, but that a warning follows is only tested.
-  (`project.from_sheet`, `summary_warnings.first_planned_outside`)
-- **Progress.** A summary's progress is the average over the tasks below it that have no subtasks,
-  weighted by their days, and rounded down only at the end. So is the project's. Neither is at 100
-  while any task below it is unfinished. (`plan.Plan`, `plan.Plan.progress`, `work.Work.percent`,
-  `plan.nothing_unfinished_is_hidden`)
-- **Flags.** Just the tasks that are overdue or late to start are flagged. The list has each of them
-  once and no other task, with the day that it missed and a page that shows it on that day. It's in
-  order of those days. The counts in the lanes' headings are only tested. (`plan.Plan`,
-  `missed.entries`)
-- **Rows.** Two tasks on one row never touch, counting their bars, shadows and labels. No two lanes
-  share a row, and none goes past a page's last row. That the last row is on the paper, that few
-  rows are used, and that a frame holds the right tasks, are only tested. (`packing.Block`,
-  `packing.nothing_is_overprinted`, `pages.lay_out`)
-- **No task is left off, and a cut task is named on both pages.** For each day of a task's bar or
-  shadow, a page with that day has the task, in its team's lane. That only a summary is repeated in
-  a stretch of time, and that a team has just one lane, are only tested. (`pages.lay_out`)
-- **Labels.** A label begins with the task's whole name. If that would make it wider than the chart,
-  the name ends with an ellipsis instead. Then come the task's true slip, progress and flag, which
-  are never shortened. How much of a long name is kept, and the "in" and "now starts" notes, are only
-  tested. (`pages.lay_out`)
-- **Dates.** All pages have one scale, at which the longest stretch of time fills the chart. Every
-  bar and shadow is placed at its own dates on that scale. A task's late days are just those after
-  its planned end. Placing the red part, the done edge, the dotted line, the calendar and the status
-  date's line is only tested. (`pages.lay_out`, `plan.Task.overrun`)
-- **Breaks.** The stretches of time cover the project, with no day missed or repeated. Each break is
-  within an eighth of a page of an even split, and no other day in that range cuts fewer tasks. A
-  task or a summary counts as cut if the break passes through its bar, its shadow or the dotted line
-  between them. The number of stretches, and how a tie is settled, are only tested.
+- Each row becomes one task with that row's name. Unless it's a summary, it has the row's dates and
+  progress too. A summary's children are just the rows that name it as their parent. This relies on
+  a check, made on every run, that no row was lost in a circle of parents. (`project.from_sheet`)
+- A summary's current dates, planned dates and progress follow the rules above, and so does the
+  project's progress. No summary, nor the project, is at 100 while a task below it is unfinished.
+  The search for a subtask that's planned outside its summary finds the first one. (`plan`, `work`,
+  `project.from_sheet`, `summary_warnings`)
+- Just the tasks that are overdue or late to start are flagged. The list has each of them once and
+  no other, in order of the days that they missed, with a page that has the task on that day.
+  (`plan.Plan`, `missed.entries`)
+- Two tasks on one row never touch, counting their bars, shadows and labels. No two lanes share a
+  row, and none goes past a page's last row. (`packing`, `pages.lay_out`)
+- For each day of a task's bar or shadow, a page with that day has the task, in its team's lane. So
+  no task is left off, and one that's cut is named on both pages. (`pages.lay_out`)
+- A label has the whole name, or ends it with an ellipsis if that's too wide for the chart. Then
+  come the task's true slip, progress and flag. (`pages.lay_out`)
+- Every bar and shadow is placed at its own dates, on the one scale. A task's late days are just
+  those after its planned end. (`pages.lay_out`, `plan.Task.overrun`)
+- The stretches of time cover the project, with no day missed or repeated. No day within an eighth
+  of a page of the even split cuts fewer tasks than the break, which is in that range.
   (`pages.lay_out`)
-- **Files.** Saving a page never overwrites a file. A file is only removed if it was read, and began
-  with the tag that this command puts on its pages. A page that you've edited, or another project's,
-  has that tag too. That a renamed page is kept is only tested. A file that another program puts in
-  a page's place during a run can still be lost. (`output.save`, `own_pages.is_our_page`)
+- Saving a page never overwrites a file. A file is only removed if it was read, and began with this
+  command's tag. (`output.save`, `own_pages.is_our_page`)
 
 ## What's only tested
-Random projects are drawn, with shuffled rows, blank and respelled teams, and with and without
-`--across`, progress and a status date. Their SVG is read back and compared with a model that shares
-no code with the program (src/rules.tests):
-- each task's lane, name, bar, shadow, red part, arrows, slip, and "in" and "now starts" notes
-- its progress, done edge, flag and line in the printed list
-- each warning of a subtask that's planned outside its summary
-- that nothing of a task touches another task or leaves the page
-- the frames around each task, and the summary at the head of each
-- the calendar's lines and names, and where the breaks fall
-- the lanes' order, counts and pointers to other pages
-- the status date, and that its line is at its day and crosses no words
-- that the key has just the marks of progress and status that the run uses
+`stet test --scripts` tries the rest on examples and random inputs.
 
-Simulated crashes, full disks and simultaneous runs never leave old and new pages mixed. Someone
-else's picture, link or folder that's named like a page stops the run, and is kept. So is a page
-that was copied to another number. The folder is tried under many spellings.
-
-The CSV reader is tried on sheets with random separators, column orders, unused and unnamed columns,
-empty rows and bad lines. Ditto marks in random cells never swallow a task without a warning or a
-refusal, so long as each row was typed with all its cells. Each kind of refusal comes with its
-warnings. The mistakes listed for random ids, parents and missing dates match a slow model's. A
-script charts 20,000 tasks, and lists a circle of 10,000.
-
-Text is measured by Helvetica's widths, and by estimates for other scripts. Each label tells the
-viewer to fit that width, as browsers do. A viewer that ignores SVG's `textLength` may set a label
-wider than its room, if the label is in another script or the viewer has no Helvetica, Arial or
-Liberation Sans.
+- **Reading.** Tests cover the options, the CSV, the choice of each task's team and every warning,
+  including that of ditto marks. They check that sound files are accepted and each mistake is
+  listed.
+- **Measuring text.** The widths of letters are only tested, though the proofs about labels rely on
+  them.
+- **The rest of the layout.** Tests check that few rows are used and the last is on the paper, that
+  a frame holds the right tasks, that a team has one lane, and that only a summary is repeated in a
+  stretch. They also check the number of stretches, ties between breaks, how much of a long name is
+  kept, and the "in" and "now starts" notes.
+- **Drawing and printing.** Random projects' SVG is read back and compared with a model that shares
+  no code with the program (src/rules.tests). That covers the bars, red parts, done edges, dotted
+  lines, labels, lane headings, calendar, status date and key, and the printed list.
+- **The folder.** Simulated crashes, full disks and simultaneous runs never leave old and new pages
+  mixed. Renamed pages, links and folders are kept, and the folder is tried under many spellings.
+- **Size.** A script charts 20,000 tasks, and lists a circle of 10,000 parents.
