@@ -2,7 +2,7 @@
 import ./remarks { Remark }
 import ./sheet { Row, Sheet }
 
-// How the rows are related. Both lists have an entry for each row, and name rows by their places.
+// How the rows are related. Both lists have an entry for each row, and name rows by their indexes.
 pub type Links { pub readonly parents: List<Size?>, pub readonly children: List<List<Size>> }
   claim @parents.size == @children.size
   claim every at, family in @children {
@@ -10,9 +10,9 @@ pub type Links { pub readonly parents: List<Size?>, pub readonly children: List<
       and every child in family { child < @parents.size and @parents[child] == at }
   }
 
-pub spec fn has_no_repeats(places: [Size]) -> Bool {
-  every j in 0..places.size {
-    every i in 0..j { places[i] != places[j] }
+pub spec fn has_no_repeats(indexes: [Size]) -> Bool {
+  every j in 0..indexes.size {
+    every i in 0..j { indexes[i] != indexes[j] }
   }
 }
 
